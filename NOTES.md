@@ -1,0 +1,20 @@
+# Notes
+
+## Open questions
+- **Should one refused game hold back the others?** SPEC.md refuses "a game", so the other games in
+  the input still get their sheets, and the exit code is 1.
+- **What else is an impossible score?** A team has eight stones, so more than 8 in an end is refused.
+  Nothing is assumed about a game's length, so ties and any number of ends are accepted.
+- **Is mixed doubles wanted?** There a blank end passes the hammer. SPEC.md says that it stays put,
+  so a doubles game with a blank end would get the wrong hammer.
+
+## Rules that must always hold
+1. The hammer is shown with the right team: the one that began with it until somebody scores, and
+   from then on the opponent of whoever scored last, however many blanks came since.
+2. An impossible game never gets a sheet: both teams scoring in one end, more than 8 points in an
+   end, an end that only one team played, or play after a concession. Every possible game gets one.
+3. A refusal points to the spot where the mistake is.
+4. An end that wasn't played never looks like a blank, and nobody holds the hammer in it.
+5. The sheet shows each score as it was typed, and each total is the sum of its row.
+6. No game goes missing: each one gets a sheet or a message.
+7. A sheet's columns line up, whatever the names and however many ends there are.
