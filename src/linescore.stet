@@ -1,0 +1,94 @@
+// The rules of scoring: which linescores are possible, and what they add up to.
+
+pub const stones_per_team = 8
+
+// The team on the top row of a linescore, or the one on the bottom row.
+pub type Side = top | bottom
+
+pub type Points = Int where 0 <= it <= stones_per_team
+
+// What one team's row says about one end. It may be impossible.
+pub type Mark = points(Int) | unplayed
+
+// An end that was played. There's no way to write one in which both teams scored.
+pub type End = blank | scored(Side, Points)
+
+// The unplayed ends are only counted, so that none can be taken for a blank or come before play.
+pub type Linescore { pub readonly played: List<End>, pub readonly unplayed: Size }
+
+// A side, where there is one, is the row that the fault is in.
+pub type Fault =
+  | missing(Side)
+  | out_of_range(Side)
+  | both_scored
+  | only_one_played
+  | play_after_concession
+
+// The first end that can't have happened. Its index counts from 0.
+pub data Impossible { index: Size, fault: Fault }
+
+// Whether two rows describe something that can happen in the end at `index`.
+pub spec fn is_possible(top: [Mark], bottom: [Mark], index: Int) -> Bool {
+  if not (0 <= index < top.size and index < bottom.size) { return false }
+  match (top[index], bottom[index]) {
+    (:unplayed, :unplayed) => true
+    (:points(a), :points(b)) =>
+      0 <= a <= 8 and 0 <= b <= 8 and (a == 0 or b == 0) and not top[..index].has(:unplayed)
+    else => false
+  }
+}
+
+pub fn Linescore.new(top: [Mark], bottom: [Mark]) -> Linescore {
+  // Exactly the possible games are accepted.
+  claim succeeds == every i in 0..max(top.size, bottom.size) { is_possible(top, bottom, i) }
+
+  // A refusal names the first impossible end.
+  claim if fails Impossible(e) {
+    e.index < max(top.size, bottom.size)
+      and not is_possible(top, bottom, e.index)
+      and every i in 0..e.index { is_possible(top, bottom, i) }
+  }
+
+  // Each row reads back as it was given, with no end added, lost or changed.
+  claim if succeeds { result.row(:top) == top and result.row(:bottom) == bottom }
+
+  var played = List<End>(), unplayed: Size = 0
+  for index in 0..max(top.size, bottom.size) {
+    top_mark = top.get(index) else fail Impossible { index, fault: :missing(:top) }
+    bottom_mark = bottom.get(index) else fail Impossible { index, fault: :missing(:bottom) }
+    match (top_mark, bottom_mark) {
+      (:unplayed, :unplayed) => unplayed += 1
+      _ if unplayed > 0 => fail Impossible { index, fault: :play_after_concession }
+      (:points(a), :points(b)) => played.push(played_end(index, a, b))
+      else => fail Impossible { index, fault: :only_one_played }
+    }
+  }
+
+  Linescore { played, unplayed }
+}
+
+fn played_end(index: Size, top: Int, bottom: Int) -> End {
+  top_points = Points.of(top) else fail Impossible { index, fault: :out_of_range(:top) }
+  bottom_points = Points.of(bottom) else fail Impossible { index, fault: :out_of_range(:bottom) }
+  match (top_points, bottom_points) {
+    (0, 0) => :blank
+    (_, 0) => :scored(:top, top_points)
+    (0, _) => :scored(:bottom, bottom_points)
+    else => fail Impossible { index, fault: :both_scored }
+  }
+}
+
+pub fn End.points(self, side: Side) -> Points {
+  if self is :scored(scorer, points) and scorer == side { points } else { 0 }
+}
+
+// One team's mark for every end, played or not.
+pub fn Linescore.row(self, side: Side) -> List<Mark> {
+  @played.map(end => Mark.points(end.points(side))) + List.filled(@unplayed, Mark.unplayed)
+}
+
+pub fn Linescore.total(self, side: Side) -> Int {
+  claim result == @row(side).sum(mark => if mark is :points(n) { n } else { 0 })
+
+  @played.sum(end => Int(end.points(side)))
+}
