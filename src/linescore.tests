@@ -1,7 +1,4 @@
-// Reads a row such as "201X", which has one character for each end.
-fn marks(row: Str) -> List<Mark> {
-  row.bytes.map(c => if c == 'X' { Mark.unplayed } else { Mark.points(Int(c) - Int('0')) })
-}
+import ./rows { marks }
 
 fn game(top: Str, bottom: Str) -> Linescore { Linescore.new(marks(top), marks(bottom)) }
 
