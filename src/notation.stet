@@ -1,0 +1,79 @@
+// Reads a game from its paragraph, or fails with a Refusal that points to the mistake.
+import ./game { Game }
+import ./linescore { Impossible, Linescore, Side }
+import ./source { Line, Refusal }
+import ./team_line { TeamLine }
+
+// A team's line, as it was typed and as it was understood.
+data Team { line: Line, parsed: TeamLine }
+
+pub fn read_game(lines: [Line]) -> Game {
+  require not lines.is_empty()
+
+  top = read_team(lines[0])
+  if lines.size == 1 {
+    fail top.line.refusal(0, "a game needs two teams, with no blank line between them")
+  }
+
+  bottom = read_team(lines[1])
+  if lines.size > 2 {
+    fail lines[2].refusal(0, "a game has only two teams, so leave a blank line before the next")
+  }
+
+  first_hammer = starred_side(top, bottom)
+  score = Linescore.new(top.parsed.marks, bottom.parsed.marks) catch impossible {
+    fail explain(impossible, top, bottom)
+  }
+
+  Game { top_name: top.parsed.name, bottom_name: bottom.parsed.name, first_hammer, score }
+}
+
+fn read_team(line: Line) -> Team {
+  text = line.text()
+  parsed = team_line.parse(text) catch mistake {
+    fail line.refusal(mistake.offset, mistake.problem.message)
+  }
+
+  Team { line, parsed }
+}
+
+fn starred_side(top: Team, bottom: Team) -> Side {
+  match (top.parsed.star_offset, bottom.parsed.star_offset) {
+    (some(_), none) => :top
+    (none, some(_)) => :bottom
+    (some(_), some(offset)) =>
+      fail bottom.line.refusal(offset, "both teams have a *, but only one begins with the hammer")
+    (none, none) => fail top.line.refusal(
+      top.parsed.colon_offset,
+      "put a * after the name of the team that began with the hammer",
+    )
+  }
+}
+
+fn explain(impossible: Impossible, top: Team, bottom: Team) -> Refusal {
+  index = impossible.index
+  match impossible.fault {
+    :both_scored => bottom.refusal(index, "both teams scored, but only one can score in an end")
+    :out_of_range(side) => pick(side, top, bottom)
+      .refusal(index, "a team can't score more than its {linescore.stones_per_team} stones")
+    :missing(side) =>
+      pick(side, top, bottom).refusal(index, "this row is shorter than the other team's")
+    :only_one_played => pick(if top.is_unplayed(index) { :top } else { :bottom }, top, bottom)
+      .refusal(index, "an end that wasn't played needs an X for both teams")
+    :play_after_concession => pick(if top.is_unplayed(index) { :bottom } else { :top }, top, bottom)
+      .refusal(index, "no end can be played after an X")
+  }
+}
+
+fn pick(side: Side, top: Team, bottom: Team) -> read Team {
+  if side is :top { top } else { bottom }
+}
+
+fn Team.is_unplayed(self, index: Size) -> Bool { @parsed.marks[index] is :unplayed }
+
+// Points to the team's mark for an end, or just past its last mark if its row stops short.
+fn Team.refusal(self, index: Size, message: Str) -> Refusal {
+  offsets = @parsed.mark_offsets
+  offset = if index < offsets.size { offsets[index] } else { offsets[offsets.size - 1] + 1 }
+  @line.refusal(offset, "end {index + 1}: {message}")
+}

@@ -1,0 +1,56 @@
+import ./rows { marks }
+
+fn read_text(text: Str) -> Game { read_game(source.paragraphs(text)[0]) }
+
+// Returns the line, the column and the reason that a game is refused with.
+fn refusal_of(text: Str) -> Text {
+  _ = read_text(text) catch refusal { return refusal.render("").lines()[0].trim_prefix(":") }
+  "accepted"
+}
+
+test "a game has its teams, its scores and the side with the star" {
+  expect read_text("Red: 0 2 X\nBlue*: 10X") == Game {
+    top_name: "Red",
+    bottom_name: "Blue",
+    first_hammer: :bottom,
+    score: Linescore.new(marks("02X"), marks("10X")),
+  }
+
+  expect read_text("Red*: 0\nBlue: 1").first_hammer == :top
+}
+
+test "an impossible end is refused at its spot" {
+  expect refusal_of("A*: 0 2\nB: 0 1")
+    == "2:6: end 2: both teams scored, but only one can score in an end"
+  expect refusal_of("A*: 09\nB: 00") == "1:6: end 2: a team can't score more than its 8 stones"
+  expect refusal_of("A*: 00\nB: 09") == "2:5: end 2: a team can't score more than its 8 stones"
+  expect refusal_of("A*: 1\nB: 00") == "1:6: end 2: this row is shorter than the other team's"
+  expect refusal_of("A*: 1X\nB: 0") == "2:5: end 2: this row is shorter than the other team's"
+}
+
+test "a concession has an X for both teams in every end that's left" {
+  expect refusal_of("A*: 1X\nB: 00")
+    == "1:6: end 2: an end that wasn't played needs an X for both teams"
+  expect refusal_of("A*: 10\nB: 0X")
+    == "2:5: end 2: an end that wasn't played needs an X for both teams"
+  expect refusal_of("A*: 1X0\nB: 0X0") == "1:7: end 3: no end can be played after an X"
+  expect refusal_of("A*: 1XX\nB: 0X2") == "2:6: end 3: no end can be played after an X"
+}
+
+test "exactly one team begins with the hammer" {
+  expect refusal_of("A: 1\nB: 0")
+    == "1:2: put a * after the name of the team that began with the hammer"
+  expect refusal_of("A*: 1\nB*: 0")
+    == "2:2: both teams have a *, but only one begins with the hammer"
+}
+
+test "a game has exactly two teams" {
+  expect refusal_of("A*: 1") == "1:1: a game needs two teams, with no blank line between them"
+  expect refusal_of("A*: 1\nB: 0\nC*: 1\nD: 0")
+    == "3:1: a game has only two teams, so leave a blank line before the next"
+}
+
+test "a typing mistake is refused on its own line" {
+  expect refusal_of("A*: 1 0\nB: 0 O")
+    == "2:6: expected a score from 0 to 8, or X for an end that wasn't played"
+}
