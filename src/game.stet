@@ -1,7 +1,13 @@
 // A whole game, as the notation gives it and a sheet shows it.
 import ./linescore { Linescore, Side }
 
-pub data Game { top_name: Text, bottom_name: Text, first_hammer: Side, score: Linescore }
+pub data Game {
+  title: Text? = none,
+  top_name: Text,
+  bottom_name: Text,
+  first_hammer: Side,
+  score: Linescore,
+}
 
 pub fn Game.name(self, side: Side) -> Str {
   match side {

@@ -7,6 +7,7 @@ import ./report
 //
 // Write a line for each team, and leave a blank line between games:
 //
+//     # An optional title
 //     Red*: 0 2 0 1 X X
 //     Blue: 0 0 3 0 X X
 //

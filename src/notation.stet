@@ -1,4 +1,5 @@
 // Reads a game from its paragraph, or fails with a Refusal that points to the mistake.
+import unicode
 import ./game { Game }
 import ./linescore { Impossible, Linescore, Side }
 import ./source { Line, Refusal }
@@ -7,8 +8,14 @@ import ./team_line { TeamLine }
 // A team's line, as it was typed and as it was understood.
 data Team { line: Line, parsed: TeamLine }
 
-pub fn read_game(lines: [Line]) -> Game {
-  require not lines.is_empty()
+pub fn read_game(paragraph: [Line]) -> Game {
+  require not paragraph.is_empty()
+
+  title = read_title(paragraph[0])
+  lines = if title is none { paragraph } else { paragraph[1..] }
+  if lines.is_empty() {
+    fail paragraph[0].refusal(0, "a title needs its game's two teams on the lines right below it")
+  }
 
   top = read_team(lines[0])
   if lines.size == 1 {
@@ -25,10 +32,21 @@ pub fn read_game(lines: [Line]) -> Game {
     fail explain(impossible, top, bottom)
   }
 
-  Game { top_name: top.parsed.name, bottom_name: bottom.parsed.name, first_hammer, score }
+  Game { title, top_name: top.parsed.name, bottom_name: bottom.parsed.name, first_hammer, score }
+}
+
+// Returns none if the line isn't a title.
+fn read_title(line: Line) -> Text? {
+  after_hash = try unicode.trim(line.text()).strip_prefix("#")
+  unicode.words(after_hash).join(" ")
 }
 
 fn read_team(line: Line) -> Team {
+  // Otherwise a title such as "# Draw at 19:30" could be read as a team with two ends.
+  if read_title(line) is not none {
+    fail line.refusal(0, "a line that begins with # is a title, and goes first in its game")
+  }
+
   text = line.text()
   parsed = team_line.parse(text) catch mistake {
     fail line.refusal(mistake.offset, mistake.problem.message)

@@ -54,3 +54,15 @@ test "a typing mistake is refused on its own line" {
   expect refusal_of("A*: 1 0\nB: 0 O")
     == "2:6: expected a score from 0 to 8, or X for an end that wasn't played"
 }
+
+test "a game may begin with a title" {
+  expect read_text(" #  Draw at 19:30\nA*: 1\nB: 0").title == "Draw at 19:30"
+  expect read_text("A*: 1\nB: 0").title is none
+}
+
+test "a title anywhere else is refused" {
+  expect refusal_of("# Final")
+    == "1:1: a title needs its game's two teams on the lines right below it"
+  expect refusal_of("A*: 01\n# Draw at 19:30")
+    == "2:1: a line that begins with # is a title, and goes first in its game"
+}

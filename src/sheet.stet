@@ -23,7 +23,8 @@ pub fn render(game: Game) -> Text {
     if game.score.unplayed > 0 { "* hammer   X not played" } else { "* hammer" },
   ]
 
-  lines.join("\n") + "\n"
+  title_line = game.title.map(title => printf.replace_control_chars(title) + "\n") else ""
+  title_line + lines.join("\n") + "\n"
 }
 
 // Each number is followed by a space, which stands over the place for the hammer's mark.

@@ -50,3 +50,9 @@ test "the table's lines are all as wide as each other" (
   expect lines.size == 5
   expect lines[..4].all(line => width(line) == lines[0].size)
 }
+
+test "a title goes above the table, and is made safe to print" {
+  score = Linescore.new(marks("1"), marks("0"))
+  game = Game { title: "Final\u{7}", top_name: "A", bottom_name: "B", first_hammer: :top, score }
+  expect render(game).lines()[..2] == ["Final\u{fffd}", "End |  1  | Total"]
+}
