@@ -52,6 +52,14 @@ pub fn Linescore.new(top: [Mark], bottom: [Mark]) -> Linescore {
   // Each row reads back as it was given, with no end added, lost or changed.
   claim if succeeds { result.row(:top) == top and result.row(:bottom) == bottom }
 
+  // The hammer is worked out from `played`, so it names a scorer only where that team has points.
+  claim if succeeds {
+    every i, end in result.played {
+      (end is :scored(:top, _)) == (top[i] != :points(0))
+        and (end is :scored(:bottom, _)) == (bottom[i] != :points(0))
+    }
+  }
+
   var played = List<End>(), unplayed: Size = 0
   for index in 0..max(top.size, bottom.size) {
     top_mark = top.get(index) else fail Impossible { index, fault: :missing(:top) }
