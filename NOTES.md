@@ -18,3 +18,19 @@
 5. The sheet shows each score as it was typed, and each total is the sum of its row.
 6. No game goes missing: each one gets a sheet or a message.
 7. A sheet's columns line up, whatever the names and however many ends there are.
+
+## Other rules that a user would notice
+- A refused game gets one message, for the first mistake found. Typing mistakes are looked for
+  before impossible scores. The messages come after all of the sheets.
+- When both teams score, the caret is under the second team's score.
+- The end in which a team concedes is either played by both teams or X for both, so `2` over `X`
+  is refused.
+- A game may be all X, as after a forfeit. Its totals are 0, and no hammer is shown.
+- The sheet doesn't name a winner, since the scores don't say who conceded.
+- A name may contain a colon, but can't contain `*` or begin with `#`. Both teams may have the same
+  name.
+- In a name or a title, each run of spaces becomes one space, and a control character is shown as
+  U+FFFD.
+- Windows line endings and byte order marks are accepted. A line that isn't UTF-8 refuses only its
+  own game.
+- A long game makes a wide sheet, which is never wrapped.
