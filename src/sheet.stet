@@ -13,13 +13,14 @@ pub fn render(game: Game) -> Text {
   top = team_row(game, :top)
   bottom = team_row(game, :bottom)
   label_width = max(width(heading.label), max(width(top.label), width(bottom.label)))
+  total_width = max(heading.total.size, max(top.total.size, bottom.total.size))
 
-  heading_line = lay_out(heading, heading, label_width)
+  heading_line = lay_out(heading, heading, label_width, total_width)
   lines = [
     heading_line,
     rule_under(heading_line),
-    lay_out(top, heading, label_width),
-    lay_out(bottom, heading, label_width),
+    lay_out(top, heading, label_width, total_width),
+    lay_out(bottom, heading, label_width, total_width),
     if game.score.unplayed > 0 { "* hammer   X not played" } else { "* hammer" },
   ]
 
@@ -68,11 +69,11 @@ fn played_cell(points: linescore.Points, has_hammer: Bool) -> Text {
   if has_hammer { "{points}*" } else { "{points} " }
 }
 
-// The heading sets the width of each end's column, and of the total's.
-fn lay_out(row: Row, heading: Row, label_width: Int) -> Text {
+// The heading sets the width of each end's column.
+fn lay_out(row: Row, heading: Row, label_width: Int, total_width: Int) -> Text {
   var line = unicode.pad_end(row.label, label_width) + " |"
   for index, cell in row.cells { line.add(cell.pad_start(heading.cells[index].size + 2)) }
-  line + " | " + row.total.pad_start(heading.total.size)
+  line + " | " + row.total.pad_start(total_width)
 }
 
 fn rule_under(heading_line: Str) -> Text {

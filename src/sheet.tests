@@ -56,3 +56,13 @@ test "a title goes above the table, and is made safe to print" {
   game = Game { title: "Final\u{7}", top_name: "A", bottom_name: "B", first_hammer: :top, score }
   expect render(game).lines()[..2] == ["Final\u{fffd}", "End |  1  | Total"]
 }
+
+fn total_column(text: Str) -> List<Text> { text.lines()[..4].map(line => copy line.last_bytes(8)) }
+
+test "a total that's wider than its heading widens the column" {
+  (eights, zeros) = ("8".repeat(12_500), "0".repeat(12_500))
+  expect total_column(sheet("A", eights, "B", zeros, :top))
+    == ["|  Total", "+-------", "| 100000", "|      0"]
+  expect total_column(sheet("A", zeros, "B", eights, :top))
+    == ["|  Total", "+-------", "|      0", "| 100000"]
+}
