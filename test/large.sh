@@ -10,6 +10,7 @@ code=0
 "$PROGRAM" many > out 2> err || code=$?
 test "$code" = 1
 test "$(grep -c '^Red  |  0\*  2\*  0   1\*  0   0   X   X  |     3$' out)" = 50000
+test "$(awk '$1 == "Game" && $2 == ++games { in_order++ } END { print in_order }' out)" = 50000
 grep -q '^many:200002:7: end 1: both teams scored' err
 
 # Red scores in the first end, so Blue holds the hammer through all of the blanks that follow.
@@ -21,3 +22,4 @@ awk 'BEGIN {
 test "$(grep '^Red' out | tr -cd '*' | wc -c)" -eq 1
 test "$(grep '^Blue' out | tr -cd '*' | wc -c)" -eq 200000
 test "$(head -n 4 out | awk '{ print length }' | sort -u | wc -l)" -eq 1
+test "$(awk 'NR == 1 { for (i = 3; i <= NF - 2; i++) n += $i == i - 2; print n }' out)" = 200001

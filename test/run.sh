@@ -37,6 +37,12 @@ expect_exit 1 "$PROGRAM" in
 diff expected out
 expect_text err 'in:5:7: end 1: both teams scored'
 
+# In one stream, a message comes after all of the sheets, even those of later games.
+printf 'Red*: 1\nBlue: 1\n\nRed*: 2 0 X\nBlue: 0 0 X\n' > bad_first
+expect_exit 1 sh -c '"$PROGRAM" bad_first 2>&1'
+head -n 5 out | diff expected -
+expect_text out 'bad_first:2:7: end 1: both teams scored'
+
 expect_exit 2 "$PROGRAM" missing
 expect_text err 'no such file or folder'
 
