@@ -21,8 +21,8 @@ pub type Fault =
   | missing(Side)
   | out_of_range(Side)
   | both_scored
-  | only_one_played
-  | play_after_concession
+  | lone_unplayed(Side)
+  | play_after_concession(Side)
 
 // The first end that can't have happened. Its index counts from 0.
 pub data Impossible { index: Size, fault: Fault }
@@ -38,6 +38,27 @@ pub spec fn is_possible(top: [Mark], bottom: [Mark], index: Int) -> Bool {
   }
 }
 
+// Whether the end at `index` really has this fault, and in the row that the fault names.
+pub spec fn has_fault(top: [Mark], bottom: [Mark], index: Int, fault: Fault) -> Bool {
+  match fault {
+    :missing(side) => row_of(side, top, bottom).size == index
+    :out_of_range(side) =>
+      row_of(side, top, bottom).get(index) is some(:points(n)) and not (0 <= n <= 8)
+    :both_scored => top.get(index) is some(:points(a))
+      and bottom.get(index) is some(:points(b))
+      and a > 0
+      and b > 0
+    :lone_unplayed(side) => row_of(side, top, bottom).get(index) == :unplayed
+      and row_of(side, bottom, top).get(index) is some(:points(_))
+    :play_after_concession(side) => row_of(side, top, bottom).get(index) is some(:points(_))
+      and row_of(side, top, bottom).get(index - 1) == :unplayed
+  }
+}
+
+spec fn row_of(side: Side, top: [Mark], bottom: [Mark]) -> [Mark] {
+  if side is :top { top } else { bottom }
+}
+
 pub fn Linescore.new(top: [Mark], bottom: [Mark]) -> Linescore {
   // Exactly the possible games are accepted.
   claim succeeds == every i in 0..max(top.size, bottom.size) { is_possible(top, bottom, i) }
@@ -48,6 +69,9 @@ pub fn Linescore.new(top: [Mark], bottom: [Mark]) -> Linescore {
       and not is_possible(top, bottom, e.index)
       and every i in 0..e.index { is_possible(top, bottom, i) }
   }
+
+  // It also names something that's really wrong with that end, and the team that it's wrong for.
+  claim if fails Impossible(e) { has_fault(top, bottom, e.index, e.fault) }
 
   // Each row reads back as it was given, with no end added, lost or changed.
   claim if succeeds { result.row(:top) == top and result.row(:bottom) == bottom }
@@ -66,9 +90,14 @@ pub fn Linescore.new(top: [Mark], bottom: [Mark]) -> Linescore {
     bottom_mark = bottom.get(index) else fail Impossible { index, fault: :missing(:bottom) }
     match (top_mark, bottom_mark) {
       (:unplayed, :unplayed) => unplayed += 1
-      _ if unplayed > 0 => fail Impossible { index, fault: :play_after_concession }
+      (:points(_), _) if unplayed > 0 => fail Impossible {
+        index,
+        fault: :play_after_concession(:top),
+      }
+      _ if unplayed > 0 => fail Impossible { index, fault: :play_after_concession(:bottom) }
       (:points(a), :points(b)) => played.push(played_end(index, a, b))
-      else => fail Impossible { index, fault: :only_one_played }
+      (:unplayed, _) => fail Impossible { index, fault: :lone_unplayed(:top) }
+      (_, :unplayed) => fail Impossible { index, fault: :lone_unplayed(:bottom) }
     }
   }
 

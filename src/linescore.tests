@@ -14,9 +14,10 @@ test "each kind of impossible end is refused" {
   expect game("012", "001") fails Impossible { index: 2, fault: :both_scored }
   expect game("09", "10") fails Impossible { index: 1, fault: :out_of_range(:top) }
   expect game("0", "9") fails Impossible { index: 0, fault: :out_of_range(:bottom) }
-  expect game("1X", "00") fails Impossible { index: 1, fault: :only_one_played }
-  expect game("12", "0X") fails Impossible { index: 1, fault: :only_one_played }
-  expect game("1X0", "0X0") fails Impossible { index: 2, fault: :play_after_concession }
+  expect game("1X", "00") fails Impossible { index: 1, fault: :lone_unplayed(:top) }
+  expect game("12", "0X") fails Impossible { index: 1, fault: :lone_unplayed(:bottom) }
+  expect game("1X0", "0X0") fails Impossible { index: 2, fault: :play_after_concession(:top) }
+  expect game("1XX", "0X0") fails Impossible { index: 2, fault: :play_after_concession(:bottom) }
   expect Linescore.new([:points(-1)], [:points(0)]) fails Impossible {
     index: 0,
     fault: :out_of_range(:top),

@@ -76,18 +76,16 @@ fn explain(impossible: Impossible, top: Team, bottom: Team) -> Refusal {
       .refusal(index, "a team can't score more than its {linescore.stones_per_team} stones")
     :missing(side) =>
       pick(side, top, bottom).refusal(index, "this row is shorter than the other team's")
-    :only_one_played => pick(if top.is_unplayed(index) { :top } else { :bottom }, top, bottom)
-      .refusal(index, "an end that wasn't played needs an X for both teams")
-    :play_after_concession => pick(if top.is_unplayed(index) { :bottom } else { :top }, top, bottom)
-      .refusal(index, "no end can be played after an X")
+    :lone_unplayed(side) =>
+      pick(side, top, bottom).refusal(index, "an end that wasn't played needs an X for both teams")
+    :play_after_concession(side) =>
+      pick(side, top, bottom).refusal(index, "no end can be played after an X")
   }
 }
 
 fn pick(side: Side, top: Team, bottom: Team) -> read Team {
   if side is :top { top } else { bottom }
 }
-
-fn Team.is_unplayed(self, index: Size) -> Bool { @parsed.marks[index] is :unplayed }
 
 // Points to the team's mark for an end, or just past its last mark if its row stops short.
 fn Team.refusal(self, index: Size, message: Str) -> Refusal {
