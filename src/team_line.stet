@@ -22,12 +22,40 @@ pub table Problem | message: Str {
 
 pub data Mistake { offset: Size, problem: Problem }
 
+spec fn is_mark(byte: u8) -> Bool { byte is '0'..='9' | 'X' | 'x' }
+
+spec fn mark_for(byte: u8) -> Mark {
+  if byte is '0'..='9' { :points(Int(byte) - Int('0')) } else { :unplayed }
+}
+
+spec fn marks_between(line: [u8], from: Int, to: Int) -> [Int] {
+  range_list(from, to).filter(at => is_mark(line.get(at) else ' '))
+}
+
+// Where a line's ends were typed, which is at each digit or X after its last colon.
+pub spec fn typed_offsets(line: [u8]) -> [Int] {
+  if line.find_last(':') is some(colon) { marks_between(line, colon + 1, line.size) } else { [] }
+}
+
+pub spec fn typed_marks(line: [u8]) -> [Mark] {
+  typed_offsets(line).map(at => mark_for(line.get(at) else ' '))
+}
+
 pub fn parse(line: Str) -> TeamLine {
+  // The ends are just those that were typed, in order, and each one's spot is where it was typed.
+  claim if succeeds {
+    result.marks == typed_marks(line) and result.mark_offsets == typed_offsets(line)
+  }
+
+  // The team has the star exactly when there's one on its line.
+  claim if succeeds { result.star_offset == line.bytes.find('*') }
+  claim if succeeds { result.colon_offset == line.bytes.find_last(':') }
+
   // Scores never contain a colon, but a name may.
-  (label, some(scores)) = line.cut_last(':') else fail Mistake { offset: 0, problem: :no_colon }
+  (label, some(_)) = line.cut_last(':') else fail Mistake { offset: 0, problem: :no_colon }
   colon_offset = label.size
   (name, star_offset) = parse_label(label)
-  (marks, mark_offsets) = parse_scores(scores, start: colon_offset + 1)
+  (marks, mark_offsets) = parse_scores(line, start: colon_offset + 1)
   if marks.is_empty() {
     fail Mistake { offset: colon_offset + 1, problem: :no_scores }
   }
@@ -48,13 +76,39 @@ fn parse_label(label: Str) -> (Text, Size?) {
   (name, after_star.map(_ => before_star.size))
 }
 
-// Returns the marks and their offsets, given that `scores` begins at the offset `start`.
-fn parse_scores(scores: Str, start: Size) -> (List<Mark>, List<Size>) {
+// Returns the marks from the offset `start` on, and their offsets.
+fn parse_scores(line: Str, start: Size) -> (List<Mark>, List<Size>) {
+  require line.is_boundary(start)
+  claim if succeeds { result.1 == marks_between(line, start, line.size) }
+  claim if succeeds { result.0.size == result.1.size }
+  claim if succeeds {
+    every i, at in result.1 { result.0[i] == mark_for(line.get(at) else ' ') }
+  }
+
+  claim if succeeds {
+    every at in start..line.size { line[at] != '*' }
+  }
+
+  scores = line[start..]
   is_spaced = unicode.words(scores).size > 1
   var marks = List<Mark>(), offsets = List<Size>()
-  for (at, c) in unicode.char_indices(scores) {
+  var next = start
+  for c in scores.chars {
+    invariant start <= next <= line.size and _rest == line.bytes[next..]
+    invariant offsets == marks_between(line, start, next)
+    invariant marks.size == offsets.size
+    invariant every i, at in offsets { marks[i] == mark_for(line.get(at) else ' ') }
+    invariant every at in start..next { line[at] != '*' }
+
+    offset = next
+    next += c.utf8_size()
+    prove if c.is_space() {
+      every at in offset..next { not is_mark(line[at]) and line[at] != '*' }
+    }
+
+    prove if c.is_space() { marks_between(line, offset, next).is_empty() }
+    proof marks_join(line, start, offset, next)
     if c.is_space() { continue }
-    offset = start + at
     marks.push(parse_mark(c) else fail Mistake { offset, problem: :not_a_score })
 
     // Otherwise the "10" in "2 10 0" would be read as two ends.
@@ -66,6 +120,19 @@ fn parse_scores(scores: Str, start: Size) -> (List<Mark>, List<Size>) {
   }
 
   (marks, offsets)
+}
+
+proof fn marks_join(line: [u8], from: Int, middle: Int, to: Int) {
+  require from <= middle <= to
+  claim marks_between(line, from, to)
+    == marks_between(line, from, middle) + marks_between(line, middle, to)
+
+  range_list_join(from, middle, to)
+  filter_join(
+    range_list(from, middle),
+    range_list(middle, to),
+    at => is_mark(line.get(at) else ' '),
+  )
 }
 
 fn parse_mark(c: Char) -> Mark? {
