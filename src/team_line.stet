@@ -41,7 +41,46 @@ pub spec fn typed_marks(line: [u8]) -> [Mark] {
   typed_offsets(line).map(at => mark_for(line.get(at) else ' '))
 }
 
+// Whether a character begins at `at` that's neither a space, a digit nor an X.
+spec fn is_stray(line: [u8], at: Int) -> Bool {
+  if not (0 <= at < line.size and utf8_whole(line, at)) { return false }
+  is_space = Char.of(u32.wrap(utf8_point(line, at))) is some(c) and c.is_space()
+  not is_space and not is_mark(line[at])
+}
+
+spec fn are_run_together(line: [u8], at: Int) -> Bool {
+  is_mark(line.get(at) else ' ') and is_mark(line.get(at + 1) else ' ')
+}
+
+// Whether the line really has this problem, at this offset.
+pub spec fn has_problem(line: Str, at: Int, problem: Problem) -> Bool {
+  (label, some(scores)) = line.cut_last(':') else return problem is :no_colon and at == 0
+  (name, after_star) = label.cut('*')
+  match problem {
+    :no_colon => false
+    :no_name => at == 0 and unicode.words(name).is_empty()
+    :misplaced_star =>
+      at == name.size and after_star is some(rest) and not unicode.trim(rest).is_empty()
+    :no_scores => at == label.size + 1 and typed_offsets(line).is_empty()
+    :not_a_score => at > label.size and is_stray(line, at)
+    :run_together =>
+      at > label.size and are_run_together(line, at) and unicode.words(scores).size > 1
+  }
+}
+
+pub spec fn has_no_problem(line: Str) -> Bool {
+  every at in 0..=line.size {
+    every problem: Problem { not has_problem(line, at, problem) }
+  }
+}
+
 pub fn parse(line: Str) -> TeamLine {
+  // A line is refused only for a mistake that it has, and at that mistake's spot.
+  claim if fails Mistake(mistake) { has_problem(line, mistake.offset, mistake.problem) }
+
+  // No mistake gets through, so nothing is skipped and "2 10 0" is never read as four ends.
+  claim succeeds == has_no_problem(line)
+
   // The ends are just those that were typed, in order, and each one's spot is where it was typed.
   claim if succeeds {
     result.marks == typed_marks(line) and result.mark_offsets == typed_offsets(line)
@@ -89,6 +128,23 @@ fn parse_scores(line: Str, start: Size) -> (List<Mark>, List<Size>) {
     every at in start..line.size { line[at] != '*' }
   }
 
+  claim if succeeds {
+    every at in start..line.size { not is_stray(line, at) }
+  }
+
+  claim if succeeds and unicode.words(line[start..]).size > 1 {
+    every at in start..line.size { not are_run_together(line, at) }
+  }
+
+  claim if fails Mistake(mistake) {
+    mistake.offset >= start and match mistake.problem {
+      :not_a_score => is_stray(line, mistake.offset)
+      :run_together =>
+        are_run_together(line, mistake.offset) and unicode.words(line[start..]).size > 1
+      else => false
+    }
+  }
+
   scores = line[start..]
   is_spaced = unicode.words(scores).size > 1
   var marks = List<Mark>(), offsets = List<Size>()
@@ -99,8 +155,16 @@ fn parse_scores(line: Str, start: Size) -> (List<Mark>, List<Size>) {
     invariant marks.size == offsets.size
     invariant every i, at in offsets { marks[i] == mark_for(line.get(at) else ' ') }
     invariant every at in start..next { line[at] != '*' }
+    invariant every at in start..next { not is_stray(line, at) }
+    invariant if is_spaced {
+      every at in start..next - 1 { not are_run_together(line, at) }
+    }
+
+    invariant (offsets.last() == next - 1) == (next > start and is_mark(line[next - 1]))
+    invariant every at in offsets { at < next }
 
     offset = next
+    prove utf8_whole(line, offset) and Int(c) == utf8_point(line, offset)
     next += c.utf8_size()
     prove if c.is_space() {
       every at in offset..next { not is_mark(line[at]) and line[at] != '*' }
