@@ -1,15 +1,51 @@
 // Reads a game from its paragraph, or fails with a Refusal that points to the mistake.
 import unicode
 import ./game { Game }
-import ./linescore { Impossible, Linescore, Side }
+import ./linescore { Impossible, Linescore, Mark, Side }
 import ./source { Line, Refusal }
 import ./team_line { TeamLine }
 
 // A team's line, as it was typed and as it was understood.
 data Team { line: Line, parsed: TeamLine }
 
+// A game's teams are on its last two lines, whether or not it has a title.
+pub spec fn line_of(side: Side, paragraph: [Line]) -> Line {
+  require paragraph.size >= 2
+
+  paragraph[paragraph.size - if side is :top { 2 } else { 1 }]
+}
+
+pub spec fn marks_of(side: Side, paragraph: [Line]) -> [Mark] {
+  require paragraph.size >= 2
+
+  team_line.typed_marks(line_of(side, paragraph).bytes)
+}
+
 pub fn read_game(paragraph: [Line]) -> Game {
   require not paragraph.is_empty()
+
+  // No line is left over.
+  claim if succeeds {
+    paragraph.size == if result.title is none { 2 } else { 3 }
+  }
+
+  // The hammer begins with the team whose line has a star, and the other team's line has none.
+  claim if succeeds {
+    every side: Side {
+      (result.first_hammer == side) == line_of(side, paragraph).bytes.has('*')
+    }
+  }
+
+  // Each team has the scores and the name from its own line.
+  claim if succeeds {
+    every side: Side { result.score.row(side) == marks_of(side, paragraph) }
+  }
+
+  claim if succeeds {
+    every side: Side {
+      result.name(side) == team_line.parse(line_of(side, paragraph).text()).name
+    }
+  }
 
   title = read_title(paragraph[0])
   lines = if title is none { paragraph } else { paragraph[1..] }
