@@ -38,6 +38,10 @@ pub spec fn is_possible(top: [Mark], bottom: [Mark], index: Int) -> Bool {
   }
 }
 
+pub spec fn is_possible_game(top: [Mark], bottom: [Mark]) -> Bool {
+  every i in 0..max(top.size, bottom.size) { is_possible(top, bottom, i) }
+}
+
 // Whether the end at `index` really has this fault, and in the row that the fault names.
 pub spec fn has_fault(top: [Mark], bottom: [Mark], index: Int, fault: Fault) -> Bool {
   match fault {
@@ -61,7 +65,7 @@ spec fn row_of(side: Side, top: [Mark], bottom: [Mark]) -> [Mark] {
 
 pub fn Linescore.new(top: [Mark], bottom: [Mark]) -> Linescore {
   // Exactly the possible games are accepted.
-  claim succeeds == every i in 0..max(top.size, bottom.size) { is_possible(top, bottom, i) }
+  claim succeeds == is_possible_game(top, bottom)
 
   // A refusal names the first impossible end.
   claim if fails Impossible(e) {

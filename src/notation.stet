@@ -21,8 +21,58 @@ pub spec fn marks_of(side: Side, paragraph: [Line]) -> [Mark] {
   team_line.typed_marks(line_of(side, paragraph).bytes)
 }
 
+spec fn is_title(line: Line) -> Bool {
+  line.bytes.utf8() is some(text) and unicode.trim(text).starts_with("#")
+}
+
+spec fn is_team(line: Line) -> Bool {
+  line.bytes.utf8() is some(text) and not is_title(line) and team_line.has_no_problem(text)
+}
+
+// Whether a paragraph follows the notation, whatever its scores are.
+pub spec fn is_well_typed(paragraph: [Line]) -> Bool {
+  if not (paragraph.size == 2 or (paragraph.size == 3 and is_title(paragraph[0]))) { return false }
+  (top, bottom) = (line_of(:top, paragraph), line_of(:bottom, paragraph))
+  is_team(top) and is_team(bottom) and top.bytes.has('*') != bottom.bytes.has('*')
+}
+
+pub spec fn is_good_game(paragraph: [Line]) -> Bool {
+  is_well_typed(paragraph)
+    and linescore.is_possible_game(marks_of(:top, paragraph), marks_of(:bottom, paragraph))
+}
+
+// Whether a refusal is on the line of the team at fault, and under its mark for the impossible end
+// or just past a row that stops short. When both teams scored, that's the second team.
+spec fn points_to_end(refusal: Refusal, paragraph: [Line], impossible: Impossible) -> Bool {
+  require paragraph.size >= 2
+
+  side = match impossible.fault {
+    :both_scored => Side.bottom
+    :missing(row) | :out_of_range(row) | :lone_unplayed(row) | :play_after_concession(row) => row
+  }
+
+  offsets = team_line.typed_offsets(line_of(side, paragraph).bytes)
+  refusal.line == line_of(side, paragraph)
+    and refusal.offset == (offsets.get(impossible.index) else (offsets.last() else 0) + 1)
+    and refusal.message.bytes.starts_with(
+      "end ".bytes + signed_decimal(impossible.index + 1) + ": ".bytes
+    )
+}
+
 pub fn read_game(paragraph: [Line]) -> Game {
   require not paragraph.is_empty()
+
+  // Every possible game that follows the notation is accepted, and nothing else is.
+  claim succeeds == is_good_game(paragraph)
+
+  // An impossible score is refused at its spot, with the number of its end.
+  claim if is_well_typed(paragraph) {
+    if Linescore.new(marks_of(:top, paragraph), marks_of(:bottom, paragraph)) fails Impossible(
+      impossible
+    ) {
+      fails Refusal(refusal) and points_to_end(refusal, paragraph, impossible)
+    }
+  }
 
   // No line is left over.
   claim if succeeds {
