@@ -59,6 +59,32 @@ spec fn points_to_end(refusal: Refusal, paragraph: [Line], impossible: Impossibl
     )
 }
 
+// Whether a refusal's line can't be a team's, because of what's at its spot.
+spec fn points_to_bad_team(refusal: Refusal) -> Bool {
+  text = refusal.line.bytes.utf8()
+    else return source.is_first_bad_byte(refusal.line.bytes, refusal.offset)
+  if is_title(refusal.line) { return refusal.offset == 0 }
+  any problem: team_line.Problem {
+    team_line.has_problem(text, refusal.offset, problem) and refusal.message == problem.message
+  }
+}
+
+// Whether there's really a typing mistake at a refusal's spot.
+spec fn points_to_typing_mistake(refusal: Refusal, paragraph: [Line]) -> Bool {
+  require paragraph.size >= 1
+
+  (line, at) = (refusal.line, refusal.offset)
+  teams = if is_title(paragraph[0]) { paragraph[1..] } else { paragraph }
+  if teams.has(line) and points_to_bad_team(refusal) { return true }
+  if teams.size < 2 { return line == paragraph[paragraph.size - 1] and at == 0 }
+  if teams.size > 2 { return line == teams[2] and at == 0 }
+  match (teams[0].bytes.has('*'), teams[1].bytes.has('*')) {
+    (false, false) => line == teams[0] and line.bytes.find_last(':') == at
+    (true, true) => line == teams[1] and line.bytes.find('*') == at
+    else => false
+  }
+}
+
 pub fn read_game(paragraph: [Line]) -> Game {
   require not paragraph.is_empty()
 
@@ -72,6 +98,11 @@ pub fn read_game(paragraph: [Line]) -> Game {
     ) {
       fails Refusal(refusal) and points_to_end(refusal, paragraph, impossible)
     }
+  }
+
+  // Any other refusal points to a typing mistake.
+  claim if not is_well_typed(paragraph) {
+    fails Refusal(refusal) and points_to_typing_mistake(refusal, paragraph)
   }
 
   // No line is left over.
@@ -128,6 +159,9 @@ fn read_title(line: Line) -> Text? {
 }
 
 fn read_team(line: Line) -> Team {
+  claim succeeds == is_team(line)
+  claim if fails Refusal(refusal) { refusal.line == line and points_to_bad_team(refusal) }
+
   // Otherwise a title such as "# Draw at 19:30" could be read as a team with two ends.
   if read_title(line) is not none {
     fail line.refusal(0, "a line that begins with # is a title, and goes first in its game")

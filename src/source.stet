@@ -34,14 +34,15 @@ pub fn Line.refusal(self, offset: Size, message: Str) -> Refusal {
 }
 
 pub fn Line.text(self) -> Str {
-  @bytes.utf8() else fail @refusal(valid_size(@bytes), "this isn't UTF-8 text")
+  claim if fails Refusal(refusal) {
+    refusal.line == self and is_first_bad_byte(@bytes, refusal.offset)
+  }
+
+  @bytes.utf8() else fail @refusal(@bytes.find_invalid_utf8() else never, "this isn't UTF-8 text")
 }
 
-// The number of bytes before the first that isn't valid UTF-8.
-fn valid_size(bytes: [u8]) -> Size {
-  var at: Size = 0
-  while bytes.decode_char(at) is some((_, size)) { at += size }
-  at
+pub spec fn is_first_bad_byte(bytes: [u8], at: Int) -> Bool {
+  0 <= at < bytes.size and is_utf8(bytes[..at]) and not utf8_whole(bytes, at)
 }
 
 // Gives the place and the reason, and then quotes the line with a caret under the spot.
