@@ -9,16 +9,67 @@ pub data Line { number: Int, bytes: List<u8> }
 pub data Refusal { line: Line, offset: Size, message: Text }
 
 const byte_order_mark = "\u{feff}"
+const ascii_spaces = ascii_set(" \t\n\u{c}\r")
+
+// The input's line with this number, without a byte order mark or the spaces at its end.
+spec fn line_at(input: [u8], number: Int) -> [u8] {
+  raw = input.parts('\n').get(number - 1) else []
+  (raw.strip_prefix([0xef, 0xbb, 0xbf]) else raw).trim_end_chars(ascii_spaces)
+}
+
+// The numbers of the lines that aren't blank, among the first `count`.
+spec fn filled_lines(input: [u8], count: Int) -> [Int] {
+  range_list(1, count + 1).filter(number => not is_blank(line_at(input, number)))
+}
+
+spec fn numbers_in(paragraphs: [List<Line>]) -> [Int] {
+  paragraphs.flat_map(lines => lines.map(line => line.number))
+}
+
+spec fn is_run(input: [u8], lines: [Line]) -> Bool {
+  every i, line in lines {
+    line.number == lines[0].number + i and line.bytes == line_at(input, line.number)
+  }
+}
+
+spec fn is_blank(line: [u8]) -> Bool {
+  line.size <= Size.max_items()
+    and line.utf8() is some(text)
+    and every c in text.chars { c.is_space() }
+}
 
 // Splits the input at its blank lines, which are left out.
 pub fn paragraphs(input: [u8]) -> List<List<Line>> {
+  // Each line that isn't blank is kept, once and in order.
+  claim numbers_in(result) == filled_lines(input, input.parts('\n').size)
+
+  // A paragraph is a run of the input's lines, with their own numbers and text.
+  claim every lines in result { lines.size > 0 and is_run(input, lines) }
+
+  // Only a blank line ends one.
+  claim every lines in result {
+    every line in lines.last_items(1) { is_blank(line_at(input, line.number + 1)) }
+  }
+
   var found = List<List<Line>>(), current = List<Line>(), number = 0
   for raw in input.split('\n') {
+    invariant 0 <= number <= input.parts('\n').size
+      and _rest.remaining() == input.parts('\n')[number..]
+    invariant numbers_in(found) + current.map(line => line.number) == filled_lines(input, number)
+    invariant every lines in found { lines.size > 0 and is_run(input, lines) }
+    invariant every lines in found {
+      every line in lines.last_items(1) { is_blank(line_at(input, line.number + 1)) }
+    }
+
+    invariant is_run(input, current)
+    invariant if current.size > 0 { current[0].number + current.size == number + 1 }
+
     number += 1
 
     // Files that were joined together can have a byte order mark on any line.
     bytes = (raw.strip_prefix(byte_order_mark) else raw).trim_end()
-    if not unicode.trim(bytes.utf8_lossy()).is_empty() {
+    prove bytes == line_at(input, number)
+    if not is_only_spaces(bytes) {
       current.push(Line { number, bytes })
     } else if not current.is_empty() {
       found.push(replace(edit current, []))
@@ -27,6 +78,12 @@ pub fn paragraphs(input: [u8]) -> List<List<Line>> {
 
   if not current.is_empty() { found.push(current) }
   found
+}
+
+fn is_only_spaces(bytes: [u8]) -> Bool {
+  claim result == is_blank(bytes)
+
+  bytes.utf8() is some(text) and text.chars.all(c => c.is_space())
 }
 
 pub fn Line.refusal(self, offset: Size, message: Str) -> Refusal {
