@@ -1,16 +1,52 @@
 // Turns a whole input into sheets and refusals.
 import ./notation
 import ./sheet
-import ./source { Refusal }
+import ./source { Line, Refusal }
 
 pub data Report { sheets: List<Text> = [], refusals: List<Refusal> = [] }
+
+spec fn count_good(paragraphs: [List<Line>]) -> Int {
+  paragraphs.count(lines => notation.is_good_game(lines))
+}
 
 pub fn convert(input: [u8]) -> Report {
   // Each paragraph gets either a sheet or a refusal.
   claim result.sheets.size + result.refusals.size == source.paragraphs(input).size
 
+  // Just the good games get sheets.
+  spec games = source.paragraphs(input)
+  claim result.sheets.size == count_good(games)
+
+  // Each game gets its own sheet or refusal, which comes right after those of the earlier games.
+  claim every i, lines in games {
+    if notation.read_game(lines) returns game {
+      result.sheets.get(count_good(games[..i])) == sheet.render(game)
+    }
+  }
+
+  claim every i, lines in games {
+    if notation.read_game(lines) fails Refusal(refusal) {
+      result.refusals.get(i - count_good(games[..i])) == refusal
+    }
+  }
+
   var report = Report {}
-  for lines in source.paragraphs(input) {
+  for at, lines in source.paragraphs(input) {
+    invariant report.sheets.size == count_good(games[..at])
+      and report.sheets.size + report.refusals.size == at
+    invariant every i in 0..at {
+      if notation.read_game(games[i]) returns game {
+        report.sheets.get(count_good(games[..i])) == sheet.render(game)
+      }
+    }
+
+    invariant every i in 0..at {
+      if notation.read_game(games[i]) fails Refusal(refusal) {
+        report.refusals.get(i - count_good(games[..i])) == refusal
+      }
+    }
+
+    proof count_one_more(games, at)
     game = notation.read_game(lines) catch refusal {
       report.refusals.push(refusal)
       continue
@@ -20,4 +56,10 @@ pub fn convert(input: [u8]) -> Report {
   }
 
   report
+}
+
+proof fn count_one_more(games: [List<Line>], at: Int) {
+  require 0 <= at < games.size
+  claim count_good(games[..at + 1])
+    == count_good(games[..at]) + Int(notation.is_good_game(games[at]))
 }
