@@ -1,7 +1,7 @@
 // The command: reads the input, prints the sheets and the refusals, and chooses the exit code.
 import cli
 import io
-import ./report
+import ./report { Report }
 
 // Prints a score sheet for each curling linescore, showing who held the hammer in each end.
 //
@@ -24,13 +24,45 @@ const exit_unreadable: u8 = 2
 const exit_output_lost: u8 = 3
 
 fn main() -> u8 {
+  // What's printed is the conversion of the input that was read, and it decides the exit code.
+  claim before print_report(converted, _) {
+    any io.Reader.read_all(_) returned input { converted == report.convert(input) }
+  }
+
+  claim after io.Reader.read_all(_) returned _ { print_report called }
+  claim every print_report(_, _) returned code { result == code }
+  claim print_report.calls.size <= 1
+  claim never uses Stdout except [print_report, cli.read, cli.report]
+
   options = cli.read<Options>("linescore") catch e { return cli.report(e) }
   file = options.file?.file()
   input = io.reader_or_stdin(file?.path()).read_all() catch e {
     return io.report(exit_unreadable, "linescore: {e}")
   }
 
-  converted = report.convert(input)
+  print_report(report.convert(input), input_name: file?.text() else "<stdin>")
+}
+
+// Returns the exit code.
+fn print_report(converted: Report, input_name: Str) -> u8 {
+  // Unless the output is lost, it's all of the sheets in order, with a blank line between them.
+  claim if result != exit_output_lost { io.printed() == converted.sheets.join("\n").bytes }
+
+  // Each refusal is reported once, in order.
+  claim before io.print_error(message) {
+    converted.refusals.get(io.print_error.calls.size) is some(refusal)
+      and message == refusal.render(input_name)
+  }
+
+  claim if result != exit_output_lost { io.print_error.calls.size == converted.refusals.size }
+
+  // Success means that there were games, and that each of them got a sheet.
+  claim if result != exit_output_lost {
+    result == if converted.sheets.size > 0 and converted.refusals.is_empty() { 0 } else { 1 }
+  }
+
+  claim (result == exit_output_lost) == (io.with_stdout failed)
+
   if converted.sheets.is_empty() and converted.refusals.is_empty() {
     return io.report(exit_refused, "linescore: the input has no games")
   }
@@ -40,7 +72,6 @@ fn main() -> u8 {
   }
 
   // These come last, so that they don't scroll away behind the sheets.
-  input_name = file?.text() else "<stdin>"
   for refusal in converted.refusals { io.print_error(refusal.render(input_name)) }
 
   if converted.refusals.is_empty() { 0 } else { exit_refused }
