@@ -8,7 +8,69 @@ import ./linescore { Mark, Side }
 // One line of the table, before it's padded. It has a cell for each end.
 data Row { label: Text, cells: List<Text>, total: Text }
 
+// An end's column has room for two spaces, its number and the hammer's mark.
+spec fn column_width(index: Int) -> Int { signed_decimal(index + 1).size + 3 }
+
+spec fn right_aligned(text: [u8], size: Int) -> [u8] { repeated_byte(' ', size - text.size) + text }
+
+spec fn columns(cells: [[u8]]) -> [u8] {
+  last = cells.last() else return []
+  columns(cells[..cells.size - 1]) + right_aligned(last, column_width(cells.size - 1))
+}
+
+spec fn end_numbers(count: Int) -> [[u8]] {
+  range_list(0, count).map(index => signed_decimal(index + 1) + [' '])
+}
+
+spec fn table_line(label: [u8], cells: [[u8]], total: [u8], total_width: Int) -> [u8] {
+  label + " |".bytes + columns(cells) + " | ".bytes + right_aligned(total, total_width)
+}
+
 pub fn render(game: Game) -> Text {
+  // A sheet is its title, if it has one, and then the lines of its table.
+  spec above = if game.title is some(title) {
+    printf.replace_control_chars(title).bytes + ['\n']
+  } else {
+    []
+  }
+
+  claim result.bytes == above + table_lines(game).join("\n").bytes + ['\n']
+
+  title_line = game.title.map(title => printf.replace_control_chars(title) + "\n") else ""
+  title_line + table_lines(game).join("\n") + "\n"
+}
+
+fn table_lines(game: Game) -> List<Text> {
+  spec top_name = printf.replace_control_chars(game.top_name)
+  spec bottom_name = printf.replace_control_chars(game.bottom_name)
+  spec name_size = max(width("End"), max(width(top_name), width(bottom_name)))
+  spec top_total = signed_decimal(game.score.total(:top))
+  spec bottom_total = signed_decimal(game.score.total(:bottom))
+  spec total_size = max(5, max(top_total.size, bottom_total.size))
+  claim result.size == 5
+
+  // The heading numbers the ends from 1, with none left out or repeated.
+  claim result[0].bytes == table_line(
+    unicode.pad_end("End", name_size),
+    end_numbers(game.score.played.size + game.score.unplayed),
+    "Total",
+    total_size,
+  )
+
+  // Each team's line has its own name, cells and total, in the same columns as the heading's.
+  claim result[2].bytes == table_line(
+    unicode.pad_end(top_name, name_size),
+    team_cells(game, :top),
+    top_total,
+    total_size,
+  )
+  claim result[3].bytes == table_line(
+    unicode.pad_end(bottom_name, name_size),
+    team_cells(game, :bottom),
+    bottom_total,
+    total_size,
+  )
+
   heading = heading_row(game.score.played.size + game.score.unplayed)
   top = team_row(game, :top)
   bottom = team_row(game, :bottom)
@@ -16,20 +78,21 @@ pub fn render(game: Game) -> Text {
   total_width = max(heading.total.size, max(top.total.size, bottom.total.size))
 
   heading_line = lay_out(heading, heading, label_width, total_width)
-  lines = [
+  [
     heading_line,
     rule_under(heading_line),
     lay_out(top, heading, label_width, total_width),
     lay_out(bottom, heading, label_width, total_width),
     if game.score.unplayed > 0 { "* hammer   X not played" } else { "* hammer" },
   ]
-
-  title_line = game.title.map(title => printf.replace_control_chars(title) + "\n") else ""
-  title_line + lines.join("\n") + "\n"
 }
 
 // Each number is followed by a space, which stands over the place for the hammer's mark.
 fn heading_row(ends: Int) -> Row {
+  claim result.label == "End" and result.total == "Total"
+  claim result.cells == end_numbers(ends)
+  claim every cell in result.cells { cell.bytes.char_count() == cell.size }
+
   Row { label: "End", cells: List.filled_by(ends, index => "{index + 1} "), total: "Total" }
 }
 
@@ -56,6 +119,8 @@ fn team_cells(game: Game, side: Side) -> List<Text> {
     }
   }
 
+  claim every cell in result { cell.size == 2 and cell.bytes.char_count() == 2 }
+
   holders = hammer.holders(game.first_hammer, game.score.played)
   var cells = List<Text>()
   for index, end in game.score.played {
@@ -71,8 +136,20 @@ fn played_cell(points: linescore.Points, has_hammer: Bool) -> Text {
 
 // The heading sets the width of each end's column.
 fn lay_out(row: Row, heading: Row, label_width: Int, total_width: Int) -> Text {
+  proved require heading.cells == end_numbers(row.cells.size)
+  proved require every cell in row.cells { cell.bytes.char_count() == cell.size }
+  proved require row.total.bytes.char_count() == row.total.size
+  claim result.bytes
+    == table_line(unicode.pad_end(row.label, label_width), row.cells, row.total, total_width)
+
   var line = unicode.pad_end(row.label, label_width) + " |"
-  for index, cell in row.cells { line.add(cell.pad_start(heading.cells[index].size + 2)) }
+  spec start = line.bytes
+  for index, cell in row.cells {
+    invariant line.bytes == start + columns(row.cells[..index])
+
+    line.add(cell.pad_start(heading.cells[index].size + 2))
+  }
+
   line + " | " + row.total.pad_start(total_width)
 }
 
