@@ -158,3 +158,39 @@ fn rule_under(heading_line: Str) -> Text {
 }
 
 fn width(text: Str) -> Int { unicode.display_width(text) }
+
+// However many ends there are, a team's columns are as wide as the heading's, and each cell ends
+// just where its own end's number does, with a space before them both.
+pub proof fn each_cell_is_under_its_number(cells: [[u8]], index: Int) {
+  require 0 <= index < cells.size, every cell in cells { cell.size == 2 }
+
+  spec heading = columns(end_numbers(cells.size))
+  spec row = columns(cells)
+  spec edge = columns(end_numbers(index + 1)).size
+  claim heading.size == row.size and edge <= row.size
+  claim heading[..edge].ends_with([' '] + signed_decimal(index + 1) + [' '])
+  claim row[..edge].ends_with([' '] + cells[index])
+
+  same_size(cells)
+  same_size(cells[..index + 1])
+  begins_with(cells, index + 1)
+  begins_with(end_numbers(cells.size), index + 1)
+  prove end_numbers(cells.size)[..index + 1] == end_numbers(index + 1)
+}
+
+proof fn same_size(cells: [[u8]]) {
+  require every cell in cells { cell.size == 2 }
+  claim columns(cells).size == columns(end_numbers(cells.size)).size
+
+  if cells.size > 0 {
+    same_size(cells[..cells.size - 1])
+    prove end_numbers(cells.size)[..cells.size - 1] == end_numbers(cells.size - 1)
+  }
+}
+
+proof fn begins_with(cells: [[u8]], count: Int) {
+  require 0 <= count <= cells.size
+  claim columns(cells[..count]).is_prefix_of(columns(cells))
+
+  if count < cells.size { begins_with(cells[..cells.size - 1], count) }
+}
