@@ -1,4 +1,8 @@
 // The command: reads the input, prints the sheets and the refusals, and chooses the exit code.
+
+// A panic over one game would lose the sheets and the messages of the others.
+must only panic explicitly
+
 import cli
 import io
 import ./report { Report }

@@ -6,7 +6,11 @@ import ./source { Line, Refusal }
 import ./team_line { TeamLine }
 
 // A team's line, as it was typed and as it was understood.
-data Team { line: Line, parsed: TeamLine }
+type Team { line: Line, parsed: TeamLine }
+  // Every spot that a refusal may point to is on the line.
+  claim @parsed.mark_offsets.size > 0 and every at in @parsed.mark_offsets { at < @line.bytes.size }
+  claim @parsed.colon_offset < @line.bytes.size
+  claim if @parsed.star_offset is some(at) { at < @line.bytes.size }
 
 // A game's teams are on its last two lines, whether or not it has a title.
 pub spec fn line_of(side: Side, paragraph: [Line]) -> Line {

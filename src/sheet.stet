@@ -89,6 +89,7 @@ fn table_lines(game: Game) -> List<Text> {
 
 // Each number is followed by a space, which stands over the place for the hammer's mark.
 fn heading_row(ends: Int) -> Row {
+  require ends >= 0
   claim result.label == "End" and result.total == "Total"
   claim result.cells == end_numbers(ends)
   claim every cell in result.cells { cell.bytes.char_count() == cell.size }

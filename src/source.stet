@@ -6,7 +6,7 @@ import unicode
 pub data Line { number: Int, bytes: List<u8> }
 
 // The offset counts bytes from the start of the line.
-pub data Refusal { line: Line, offset: Size, message: Text }
+pub data Refusal { line: Line, offset: Size, message: Text } where offset <= line.bytes.size
 
 const byte_order_mark = "\u{feff}"
 const ascii_spaces = ascii_set(" \t\n\u{c}\r")
@@ -87,6 +87,8 @@ fn is_only_spaces(bytes: [u8]) -> Bool {
 }
 
 pub fn Line.refusal(self, offset: Size, message: Str) -> Refusal {
+  require offset <= @bytes.size
+
   Refusal { line: self, offset, message }
 }
 
