@@ -90,6 +90,11 @@ pub fn Linescore.new(top: [Mark], bottom: [Mark]) -> Linescore {
 
   var played = List<End>(), unplayed: Size = 0
   for index in 0..max(top.size, bottom.size) {
+    invariant played.size + unplayed == index and index <= top.size and index <= bottom.size
+    invariant every i, end in played { is_end_of(end, top[i], bottom[i]) }
+    invariant every i in played.size..index { top[i] == :unplayed and bottom[i] == :unplayed }
+    invariant every i in 0..index { is_possible(top, bottom, i) }
+
     top_mark = top.get(index) else fail Impossible { index, fault: :missing(:top) }
     bottom_mark = bottom.get(index) else fail Impossible { index, fault: :missing(:bottom) }
     match (top_mark, bottom_mark) {
@@ -106,6 +111,14 @@ pub fn Linescore.new(top: [Mark], bottom: [Mark]) -> Linescore {
   }
 
   Linescore { played, unplayed }
+}
+
+spec fn is_end_of(end: End, top: Mark, bottom: Mark) -> Bool {
+  match end {
+    :blank => top == :points(0) and bottom == :points(0)
+    :scored(:top, n) => n > 0 and top == :points(n) and bottom == :points(0)
+    :scored(:bottom, n) => n > 0 and top == :points(0) and bottom == :points(n)
+  }
 }
 
 fn played_end(index: Size, top: Int, bottom: Int) -> End {
