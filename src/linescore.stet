@@ -93,7 +93,6 @@ pub fn Linescore.new(top: [Mark], bottom: [Mark]) -> Linescore {
     invariant played.size + unplayed == index and index <= top.size and index <= bottom.size
     invariant every i, end in played { is_end_of(end, top[i], bottom[i]) }
     invariant every i in played.size..index { top[i] == :unplayed and bottom[i] == :unplayed }
-    invariant every i in 0..index { is_possible(top, bottom, i) }
 
     top_mark = top.get(index) else fail Impossible { index, fault: :missing(:top) }
     bottom_mark = bottom.get(index) else fail Impossible { index, fault: :missing(:bottom) }

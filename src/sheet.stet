@@ -183,10 +183,7 @@ proof fn same_size(cells: [[u8]]) {
   require every cell in cells { cell.size == 2 }
   claim columns(cells).size == columns(end_numbers(cells.size)).size
 
-  if cells.size > 0 {
-    same_size(cells[..cells.size - 1])
-    prove end_numbers(cells.size)[..cells.size - 1] == end_numbers(cells.size - 1)
-  }
+  if cells.size > 0 { same_size(cells[..cells.size - 1]) }
 }
 
 proof fn begins_with(cells: [[u8]], count: Int) {

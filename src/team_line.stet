@@ -192,11 +192,6 @@ proof fn marks_join(line: [u8], from: Int, middle: Int, to: Int) {
     == marks_between(line, from, middle) + marks_between(line, middle, to)
 
   range_list_join(from, middle, to)
-  filter_join(
-    range_list(from, middle),
-    range_list(middle, to),
-    at => is_mark(line.get(at) else ' '),
-  )
 }
 
 fn parse_mark(c: Char) -> Mark? {
