@@ -11,10 +11,17 @@ pub data Refusal { line: Line, offset: Size, message: Text } where offset <= lin
 const byte_order_mark = "\u{feff}"
 const ascii_spaces = ascii_set(" \t\n\u{c}\r")
 
-// The input's line with this number, without a byte order mark or the spaces at its end.
+// The input's line with this number, without any byte order marks at its start or spaces at its
+// end.
 spec fn line_at(input: [u8], number: Int) -> [u8] {
   raw = input.parts('\n').get(number - 1) else []
-  (raw.strip_prefix([0xef, 0xbb, 0xbf]) else raw).trim_end_chars(ascii_spaces)
+  unmarked(raw).trim_end_chars(ascii_spaces)
+}
+
+spec fn unmarked(line: [u8]) -> [u8] {
+  decreases line.size
+
+  if line.starts_with([0xef, 0xbb, 0xbf]) { unmarked(line[3..]) } else { line }
 }
 
 // The numbers of the lines that aren't blank, among the first `count`.
@@ -66,8 +73,7 @@ pub fn paragraphs(input: [u8]) -> List<List<Line>> {
 
     number += 1
 
-    // Files that were joined together can have a byte order mark on any line.
-    bytes = (raw.strip_prefix(byte_order_mark) else raw).trim_end()
+    bytes = skip_byte_order_marks(raw).trim_end()
     prove bytes == line_at(input, number)
     if not is_only_spaces(bytes) {
       current.push(Line { number, bytes })
@@ -78,6 +84,20 @@ pub fn paragraphs(input: [u8]) -> List<List<Line>> {
 
   if not current.is_empty() { found.push(current) }
   found
+}
+
+// Files that were joined together can have a mark on any line, or several if some were empty.
+fn skip_byte_order_marks(line: [u8]) -> [u8] {
+  claim result == unmarked(line)
+
+  var rest = line
+  while rest.strip_prefix(byte_order_mark) is some(after) {
+    invariant unmarked(rest) == unmarked(line)
+
+    rest = after
+  }
+
+  rest
 }
 
 fn is_only_spaces(bytes: [u8]) -> Bool {

@@ -9,6 +9,11 @@ test "a file from Windows reads the same" {
   expect paragraphs("\u{feff}a\r\n\r\n\u{feff}b\r\n") == [[line(1, "a")], [line(3, "b")]]
 }
 
+test "an empty file from Windows can be joined to the front of another" {
+  expect paragraphs("\u{feff}\u{feff}# a\n\u{feff}\u{feff}\nb")
+    == [[line(1, "# a")], [line(3, "b")]]
+}
+
 test "a line that isn't UTF-8 is refused at its first bad byte" {
   latin1 = Line { number: 1, bytes: concat(["é M", [0xfc], "ller"]) }
   expect latin1.text() fails Refusal { offset: 4, .. }
