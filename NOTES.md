@@ -22,7 +22,9 @@
 ## Other rules that a user would notice
 - A refused game gets one message, for the first mistake found. Typing mistakes are looked for
   before impossible scores. The messages come after all of the sheets.
-- When both teams score, the caret is under the second team's score.
+- When both teams score, the caret is under the second team's score. When only one team has an X,
+  it's under the X. When a row is too short, it's just past that row's last end.
+- The sheets come in the order that their games were typed, and so do the messages.
 - The end in which a team concedes is either played by both teams or X for both, so `2` over `X`
   is refused.
 - A game may be all X, as after a forfeit. Its totals are 0, and no hammer is shown.

@@ -49,20 +49,40 @@ The exit code is 0 if every game got a sheet, 1 if one was refused or there were
 command line is wrong or the input can't be read, and 3 if the output couldn't be written.
 
 ## What's proved, and what's only tested
-Once a game's two rows have been read from the text, these are proved for any number of ends:
-- The scores are refused exactly when both teams score in an end, a score is outside 0 to 8, only
-  one team has played an end, the rows differ in length, or play goes on after an X. The end that's
-  picked for the message is the first such one.
-- The hammer stays with the team that began with it until somebody scores. From then on it's with
-  the opponent of whoever scored last, however many blanks came since.
-- A played end's cell has the team's points, and a star exactly when it held the hammer. An
-  unplayed end's cell has an X and no star.
-- Each total is the sum of its row.
+These are proved for any input, from the bytes that are read to the bytes that are printed:
+- **Finding the games.** Every line that isn't blank is kept, once, in order and with its own line
+  number. The games are split at blank lines and nowhere else.
+- **Reading a game.** The hammer begins with the team whose line has the `*`, with or without a
+  title. Each team's scores are just the digits and Xs after the last colon on its own line.
+- **Refusing.** A game is refused exactly when it breaks the notation, both teams score in an end, a
+  score is over 8, only one team has played an end, the rows differ in length, or play goes on after
+  an X.
+- **The spot.** An impossible game is refused at its first impossible end, with that end's number,
+  on the line of the team at fault, and at its mark or just past a row that stops short. Any other
+  refusal has the line and the position of a typing mistake that's really there.
+- **The hammer** stays with the team that began with it until somebody scores. From then on it's
+  with the opponent of whoever scored last, however many blanks came since.
+- **The sheet.** A played end shows the team's points, and a star exactly when it held the hammer.
+  An unplayed end shows an X and no star. Each total is the sum of its row. The heading numbers the
+  ends from 1, and from the first `|` on, each score stands under its own end's number and each
+  total under "Total".
+- **The output.** Each game gets its own sheet or its own message. Unless the output can't be
+  written, standard output is just the sheets in the order that they were typed, each message is
+  sent once and in order too, and the exit code is 0 if there were games and none was refused, and
+  otherwise 1.
+- **No panics.** No index or arithmetic in the tool's own code can panic. That doesn't cover the
+  libraries that it calls, or running out of memory.
 
-It's also proved that there are as many sheets and refusals, together, as games found in the input.
+The proofs take the libraries' word for which characters are spaces, how text is trimmed and split
+into words, and how it's made safe to print. The rest is only tested:
+- Tidying the text of a name or a title, and padding the names so that the first `|` lines up.
+- The rule under the heading, and the key under the table.
+- A message's wording, which one is given when a game has several typing mistakes or an end has
+  several faults, and how its spot is written as a line, a column and a caret.
+- That the messages come after the sheets, the choice of a file or standard input, and the exit
+  codes 2 and 3.
 
-The rest is only tested: finding the games and reading their text (including who began with the
-hammer), the wording of a message and where its caret points, putting the cells and totals into
-aligned lines, and the exit codes. The tests compare the conversion from text to text with a
-separate model, on short games exhaustively and on longer ones at random, and also try damaged and
-very large input.
+The tests compare the exact text of sheets and messages with a separate model, src/model.tests. They
+try every game of up to three ends made of 0, 2, 9 and X, longer games at random, one of over 1,000
+ends, and whole files with titles, awkward names and mistakes. They also try damaged and very large
+input.
