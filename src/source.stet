@@ -91,11 +91,7 @@ fn skip_byte_order_marks(line: [u8]) -> [u8] {
   claim result == unmarked(line)
 
   var rest = line
-  while rest.strip_prefix(byte_order_mark) is some(after) {
-    invariant unmarked(rest) == unmarked(line)
-
-    rest = after
-  }
+  while rest.strip_prefix(byte_order_mark) is some(after) { rest = after }
 
   rest
 }

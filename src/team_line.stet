@@ -160,17 +160,10 @@ fn parse_scores(line: Str, start: Size) -> (List<Mark>, List<Size>) {
       every at in start..next - 1 { not are_run_together(line, at) }
     }
 
-    invariant (offsets.last() == next - 1) == (next > start and is_mark(line[next - 1]))
-    invariant every at in offsets { at < next }
-
     offset = next
     prove utf8_whole(line, offset) and Int(c) == utf8_point(line, offset)
     next += c.utf8_size()
-    prove if c.is_space() {
-      every at in offset..next { not is_mark(line[at]) and line[at] != '*' }
-    }
 
-    prove if c.is_space() { marks_between(line, offset, next).is_empty() }
     proof marks_join(line, start, offset, next)
     if c.is_space() { continue }
     marks.push(parse_mark(c) else fail Mistake { offset, problem: :not_a_score })
