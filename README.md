@@ -49,7 +49,7 @@ The exit code is 0 if every game got a sheet, 1 if one was refused or there were
 command line is wrong or the input can't be read, and 3 if the output couldn't be written.
 
 ## What's proved, and what's only tested
-These are proved for any input, from the bytes that are read to the bytes that are printed:
+Once the input has been read, these are proved for any bytes, through to what is printed:
 - **Finding the games.** Every line that isn't blank is kept, once, in order and with its own line
   number. The games are split at blank lines and nowhere else.
 - **Reading a game.** The hammer begins with the team whose line has the `*`, with or without a

@@ -38,6 +38,9 @@ fn main() -> u8 {
   claim print_report.calls.size <= 1
   claim never uses Stdout except [print_report, cli.read, cli.report]
 
+  // Apart from --help, there's no other way to succeed.
+  claim if result == 0 { print_report called or cli.report called }
+
   options = cli.read<Options>("linescore") catch e { return cli.report(e) }
   file = options.file?.file()
   input = io.reader_or_stdin(file?.path()).read_all() catch e {

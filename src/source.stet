@@ -109,6 +109,7 @@ pub fn Line.refusal(self, offset: Size, message: Str) -> Refusal {
 }
 
 pub fn Line.text(self) -> Str {
+  claim if succeeds { result.bytes == @bytes }
   claim if fails Refusal(refusal) {
     refusal.line == self and is_first_bad_byte(@bytes, refusal.offset)
   }
