@@ -5,9 +5,13 @@ import ./source { Line, Refusal }
 
 pub data Report { sheets: List<Text> = [], refusals: List<Refusal> = [] }
 
-spec fn count_good(paragraphs: [List<Line>]) -> Int {
-  paragraphs.count(lines => notation.is_good_game(lines))
+// Counting doesn't depend on what makes a game good, so that's kept out of its proofs.
+spec fn is_good(lines: [Line]) -> Bool {
+  opaque
+  notation.is_good_game(lines)
 }
+
+spec fn count_good(paragraphs: [List<Line>]) -> Int { paragraphs.count(lines => is_good(lines)) }
 
 pub fn convert(input: [u8]) -> Report {
   // Each paragraph gets either a sheet or a refusal.
@@ -48,10 +52,12 @@ pub fn convert(input: [u8]) -> Report {
 
     proof count_one_more(games, at)
     game = notation.read_game(lines) catch refusal {
+      prove not is_good(lines) by { unfold is_good(lines) 1 }
       report.refusals.push(refusal)
       continue
     }
 
+    prove is_good(lines) by { unfold is_good(lines) 1 }
     report.sheets.push(sheet.render(game))
   }
 
@@ -60,6 +66,5 @@ pub fn convert(input: [u8]) -> Report {
 
 proof fn count_one_more(games: [List<Line>], at: Int) {
   require 0 <= at < games.size
-  claim count_good(games[..at + 1])
-    == count_good(games[..at]) + Int(notation.is_good_game(games[at]))
+  claim count_good(games[..at + 1]) == count_good(games[..at]) + Int(is_good(games[at]))
 }
