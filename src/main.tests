@@ -72,6 +72,22 @@ test "a reader that goes away ends the tool with 141" with scenarios {
   })
 }
 
+test "a refused game is reported even if the reader goes away" with scenarios {
+  with_tool(() => {
+    process = start_command("")
+    process.close_output()
+    process.type_text("{good_game}\n{bad_game}")
+    process.close_input()
+    expect process.wait_for_exit(1m) == 141
+    expect process.stderr() == """
+      <stdin>:5:9: end 2: both teams scored, but only one can score in an end
+        Blue: 0 1
+                ^
+
+      """
+  })
+}
+
 type Stones = Int where 1 <= it <= 8
 type Outcome = blank | top(Stones) | bottom(Stones)
 type Outcomes = List<Outcome> where it.size <= 12

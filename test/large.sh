@@ -13,6 +13,11 @@ test "$(grep -c '^Red  |  0\*  2\*  0   1\*  0   0   X   X  |     3$' out)" = 50
 test "$(awk '$1 == "Game" && $2 == ++games { in_order++ } END { print in_order }' out)" = 50000
 grep -q '^many:200002:7: end 1: both teams scored' err
 
+# These sheets are more than a pipe holds, so head leaves while they're still being written.
+{ code=0; "$PROGRAM" many 2> err || code=$?; echo "$code" > code; } | head -n 1 > out
+test "$(cat code)" = 141
+grep -q '^many:200002:7: end 1: both teams scored' err
+
 # Red scores in the first end, so Blue holds the hammer through all of the blanks that follow.
 awk 'BEGIN {
   printf "Red*:1"; for (i = 0; i < 200000; i++) printf "0"; print ""

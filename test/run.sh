@@ -52,4 +52,5 @@ expect_text out usage
 if [ -w /dev/full ]; then
   expect_exit 3 sh -c '"$PROGRAM" in > /dev/full'
   expect_text err 'the output is incomplete'
+  expect_text err 'in:5:7: end 1: both teams scored'
 fi
