@@ -55,13 +55,16 @@ fn print_report(converted: Report, input_name: Str) -> u8 {
   // Unless the output is lost, it's all of the sheets in order, with a blank line between them.
   claim if result != exit_output_lost { io.printed() == converted.sheets.join("\n").bytes }
 
-  // Each refusal is reported once, in order.
+  // Each refusal is reported once, in order, whatever happens to the sheets.
   claim before io.print_error(message) {
     converted.refusals.get(io.print_error.calls.size) is some(refusal)
       and message == refusal.render(input_name)
   }
 
-  claim if result != exit_output_lost { io.print_error.calls.size == converted.refusals.size }
+  claim io.print_error.calls.size == converted.refusals.size
+
+  // Any other way of printing ends the program on the spot if the reader has gone.
+  claim never uses Stdout except [io.write_stdout]
 
   // Success means that there were games, and that each of them got a sheet.
   claim if result != exit_output_lost {
