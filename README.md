@@ -45,8 +45,9 @@ are still printed. `printf 'Ann*: 0 2 0\nBob:  1 1 0\n' | tmp/linescore` says:
       Bob:  1 1 0
               ^
 
-The exit code is 0 if every game got a sheet, 1 if one was refused or there were none, 2 if the
-command line is wrong or the input can't be read, and 3 if the output couldn't be written.
+The exit code is 0 if every game got a sheet, 1 if one was refused or there were none, and 2 if the
+command line is wrong or the input can't be read. It's 3 if the sheets couldn't be written, or 141
+if their reader left early, as `| head` does. The messages are printed even then.
 
 ## What's proved, and what's only tested
 Once the input has been read, these are proved for any bytes, through to what is printed:
@@ -66,10 +67,10 @@ Once the input has been read, these are proved for any bytes, through to what is
   An unplayed end shows an X and no star. Each total is the sum of its row. The heading numbers the
   ends from 1, and from the first `|` on, each score stands under its own end's number and each
   total under "Total".
-- **The output.** Each game gets its own sheet or its own message. Unless the output can't be
-  written, standard output is just the sheets in the order that they were typed, each message is
-  sent once and in order too, and the exit code is 0 if there were games and none was refused, and
-  otherwise 1.
+- **The output.** Each game gets its own sheet or its own message. Each message is sent once and in
+  order, whatever happens to the sheets. If writing the sheets fails, the exit code is 3 or 141.
+  Otherwise standard output is just the sheets in the order that they were typed, and the exit code
+  is 0 if there were games and none was refused, or else 1.
 - **No panics.** No index or arithmetic in the tool's own code can panic. That doesn't cover the
   libraries that it calls, or running out of memory.
 
@@ -79,8 +80,8 @@ into words, and how it's made safe to print. The rest is only tested:
 - The rule under the heading, and the key under the table.
 - A message's wording, which one is given when a game has several typing mistakes or an end has
   several faults, and how its spot is written as a line, a column and a caret.
-- That the messages come after the sheets, the choice of a file or standard input, and the exit
-  codes 2 and 3.
+- That the messages come after the sheets, the choice of a file or standard input, the exit
+  code 2, and the choice between 3 and 141.
 
 The tests compare the exact text of sheets and messages with a separate model, src/model.tests. They
 try every game of up to three ends made of 0, 2, 9 and X, longer games at random, one of over 1,000

@@ -26,6 +26,7 @@ Options is cli.Cli { file as "FILE" }
 const exit_refused: u8 = 1
 const exit_unreadable: u8 = 2
 const exit_output_lost: u8 = 3
+const exit_reader_gone: u8 = 141  // This is what a shell expects of a command before `| head`.
 
 fn main() -> u8 {
   // What's printed is the conversion of the input that was read, and it decides the exit code.
@@ -53,7 +54,7 @@ fn main() -> u8 {
 // Returns the exit code.
 fn print_report(converted: Report, input_name: Str) -> u8 {
   // Unless the output is lost, it's all of the sheets in order, with a blank line between them.
-  claim if result != exit_output_lost { io.printed() == converted.sheets.join("\n").bytes }
+  claim io.write_stdout failed or io.printed() == converted.sheets.join("\n").bytes
 
   // Each refusal is reported once, in order, whatever happens to the sheets.
   claim before io.print_error(message) {
@@ -67,22 +68,27 @@ fn print_report(converted: Report, input_name: Str) -> u8 {
   claim never uses Stdout except [io.write_stdout]
 
   // Success means that there were games, and that each of them got a sheet.
-  claim if result != exit_output_lost {
+  claim if not (io.write_stdout failed) {
     result == if converted.sheets.size > 0 and converted.refusals.is_empty() { 0 } else { 1 }
   }
 
-  claim (result == exit_output_lost) == (io.with_stdout failed)
+  claim if io.write_stdout failed { result is 3 | 141 }
 
   if converted.sheets.is_empty() and converted.refusals.is_empty() {
     return io.report(exit_refused, "linescore: the input has no games")
   }
 
-  io.with_stdout(add => add(converted.sheets.join("\n"))) catch e {
-    return io.report(exit_output_lost, "linescore: the output is incomplete: {e}")
+  var exit_code = if converted.refusals.is_empty() { 0 } else { exit_refused }
+  io.write_stdout(converted.sheets.join("\n")) catch e {
+    exit_code = if e.reason is :closed {
+      exit_reader_gone
+    } else {
+      io.report(exit_output_lost, "linescore: the output is incomplete: {e}")
+    }
   }
 
   // These come last, so that they don't scroll away behind the sheets.
   for refusal in converted.refusals { io.print_error(refusal.render(input_name)) }
 
-  if converted.refusals.is_empty() { 0 } else { exit_refused }
+  exit_code
 }
