@@ -66,3 +66,14 @@ test "a title anywhere else is refused" {
   expect refusal_of("A*: 01\n# Draw at 19:30")
     == "2:1: a line that begins with # is a title, and goes first in its game"
 }
+
+test "a line break that isn't LF or CR LF is refused, and doesn't hide a line" {
+  message = "this line break isn't a Unix or Windows line ending"
+
+  // A file from an old Mac, joined to the front of another. Both teams score in its game.
+  expect refusal_of("# One\rA*: 1\rB: 1\r\r# Two\nC*: 1\nD: 0") == "1:6: {message}"
+
+  // The same kind of file by itself, and a break from a word processor.
+  expect refusal_of("A*: 1 0\rB: 0 1\r") == "1:8: {message}"
+  expect refusal_of("C: 1 0\nA: 2 0\u{b}B*: 0 1") == "2:7: {message}"
+}
