@@ -114,6 +114,11 @@ pub fn read_game(paragraph: [Line]) -> Game {
     paragraph.size == if result.title is none { 2 } else { 3 }
   }
 
+  // No line or game is hidden inside a title, a name or a row of scores.
+  claim if succeeds {
+    every line in paragraph { source.is_one_line(line.bytes) }
+  }
+
   // The hammer begins with the team whose line has a star, and the other team's line has none.
   claim if succeeds {
     every side: Side {

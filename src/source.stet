@@ -121,6 +121,34 @@ pub spec fn is_first_bad_byte(bytes: [u8], at: Int) -> Bool {
   0 <= at < bytes.size and is_utf8(bytes[..at]) and not utf8_whole(bytes, at)
 }
 
+// Whether one of Unicode's line breaks begins at `at`.
+spec fn is_break_at(bytes: [u8], at: Int) -> Bool {
+  0 <= at < bytes.size
+    and utf8_whole(bytes, at)
+    and utf8_point(bytes, at) is 0x0a..=0x0d | 0x85 | 0x2028 | 0x2029
+}
+
+// Whether a character that isn't a space begins at `at`.
+spec fn is_text_at(bytes: [u8], at: Int) -> Bool {
+  0 <= at < bytes.size
+    and utf8_whole(bytes, at)
+    and Char.of(u32.wrap(utf8_point(bytes, at))) is some(c)
+    and not c.is_space()
+}
+
+spec fn has_text(bytes: [u8], from: Int, to: Int) -> Bool {
+  any at in from..to { is_text_at(bytes, at) }
+}
+
+pub spec fn is_inner_break(bytes: [u8], at: Int) -> Bool {
+  is_break_at(bytes, at) and has_text(bytes, 0, at) and has_text(bytes, at + 1, bytes.size)
+}
+
+// Whether an editor would show all of a line's text on one line.
+pub spec fn is_one_line(bytes: [u8]) -> Bool {
+  every at in 0..bytes.size { not is_inner_break(bytes, at) }
+}
+
 // Gives the place and the reason, and then quotes the line with a caret under the spot.
 pub fn Refusal.render(self, input_name: Str) -> Text {
   before = @line.bytes[..@offset].utf8_lossy()
