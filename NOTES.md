@@ -35,4 +35,6 @@
   U+FFFD.
 - Windows line endings and byte order marks are accepted. A line that isn't UTF-8 refuses only its
   own game.
+- A line ends with LF or CR LF. Any other line break in the middle of a line's text, such as a lone
+  CR, a vertical tab or U+2028, refuses its game. At either end of a line, it's just a space.
 - A long game makes a wide sheet, which is never wrapped.

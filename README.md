@@ -54,7 +54,8 @@ Once the input has been read, these are proved for any bytes, through to what is
 - **Finding the games.** Every line that isn't blank is kept, once, in order and with its own line
   number. The games are split at blank lines and nowhere else.
 - **Reading a game.** The hammer begins with the team whose line has the `*`, with or without a
-  title. Each team's scores are just the digits and Xs after the last colon on its own line.
+  title. Each team's scores are just the digits and Xs after the last colon on its own line. No
+  line of an accepted game has a line break of any kind in the middle of its text.
 - **Refusing.** A game is refused exactly when it breaks the notation, both teams score in an end, a
   score is over 8, only one team has played an end, the rows differ in length, or play goes on after
   an X.

@@ -25,12 +25,17 @@ pub spec fn marks_of(side: Side, paragraph: [Line]) -> [Mark] {
   team_line.typed_marks(line_of(side, paragraph).bytes)
 }
 
+// A line can be read if it's UTF-8, and has no line break inside it.
+spec fn text_of(line: Line) -> Str? {
+  if source.is_one_line(line.bytes) { line.bytes.utf8() } else { none }
+}
+
 spec fn is_title(line: Line) -> Bool {
-  line.bytes.utf8() is some(text) and unicode.trim(text).starts_with("#")
+  text_of(line) is some(text) and unicode.trim(text).starts_with("#")
 }
 
 spec fn is_team(line: Line) -> Bool {
-  line.bytes.utf8() is some(text) and not is_title(line) and team_line.has_no_problem(text)
+  text_of(line) is some(text) and not is_title(line) and team_line.has_no_problem(text)
 }
 
 // Whether a paragraph follows the notation, whatever its scores are.
@@ -65,8 +70,8 @@ spec fn points_to_end(refusal: Refusal, paragraph: [Line], impossible: Impossibl
 
 // Whether a refusal's line can't be a team's, because of what's at its spot.
 spec fn points_to_bad_team(refusal: Refusal) -> Bool {
-  text = refusal.line.bytes.utf8()
-    else return source.is_first_bad_byte(refusal.line.bytes, refusal.offset)
+  text =
+    text_of(refusal.line) else return source.is_unreadable_at(refusal.line.bytes, refusal.offset)
   if is_title(refusal.line) { return refusal.offset == 0 }
   any problem: team_line.Problem {
     team_line.has_problem(text, refusal.offset, problem) and refusal.message == problem.message

@@ -109,15 +109,64 @@ pub fn Line.refusal(self, offset: Size, message: Str) -> Refusal {
 }
 
 pub fn Line.text(self) -> Str {
+  claim succeeds == (is_utf8(@bytes) and is_one_line(@bytes))
   claim if succeeds { result.bytes == @bytes }
   claim if fails Refusal(refusal) {
-    refusal.line == self and is_first_bad_byte(@bytes, refusal.offset)
+    refusal.line == self and is_unreadable_at(@bytes, refusal.offset)
   }
 
-  @bytes.utf8() else fail @refusal(@bytes.find_invalid_utf8() else never, "this isn't UTF-8 text")
+  text =
+    @bytes.utf8() else fail @refusal(@bytes.find_invalid_utf8() else never, "this isn't UTF-8 text")
+
+  // Read as a space, it would hide the lines after it inside a title or a name.
+  if find_inner_break(text) is some(offset) {
+    fail @refusal(offset, "this line break isn't a Unix or Windows line ending")
+  }
+
+  text
 }
 
-pub spec fn is_first_bad_byte(bytes: [u8], at: Int) -> Bool {
+// Finds the first line break that has more than spaces on both sides of it.
+fn find_inner_break(text: Str) -> Size? {
+  claim if result is some(at) { is_inner_break(text, at) } else { is_one_line(text) }
+
+  var offset = 0, has_begun = false, first_break: Size? = none
+  for c in text.chars {
+    invariant 0 <= offset <= text.size and _rest == text.bytes[offset..]
+    invariant has_begun == has_text(text, 0, offset)
+    invariant if first_break is some(at) {
+      at < offset and is_break_at(text, at) and has_text(text, 0, at)
+    }
+
+    invariant every at in 0..(first_break else offset) {
+      not (is_break_at(text, at) and has_text(text, 0, at))
+    }
+
+    invariant if first_break is some(at) { not has_text(text, at, offset) }
+
+    prove utf8_whole(text, offset) and Int(c) == utf8_point(text, offset)
+    if not c.is_space() {
+      if first_break is not none { return first_break }
+      has_begun = true
+    } else if has_begun and first_break is none and is_line_break(c) {
+      first_break = offset
+    }
+
+    offset += c.utf8_size()
+  }
+
+  none
+}
+
+fn is_line_break(c: Char) -> Bool {
+  c is '\n' | '\u{b}' | '\u{c}' | '\r' | '\u{85}' | '\u{2028}' | '\u{2029}'
+}
+
+pub spec fn is_unreadable_at(bytes: [u8], at: Int) -> Bool {
+  if is_utf8(bytes) { is_inner_break(bytes, at) } else { is_first_bad_byte(bytes, at) }
+}
+
+spec fn is_first_bad_byte(bytes: [u8], at: Int) -> Bool {
   0 <= at < bytes.size and is_utf8(bytes[..at]) and not utf8_whole(bytes, at)
 }
 
@@ -140,7 +189,7 @@ spec fn has_text(bytes: [u8], from: Int, to: Int) -> Bool {
   any at in from..to { is_text_at(bytes, at) }
 }
 
-pub spec fn is_inner_break(bytes: [u8], at: Int) -> Bool {
+spec fn is_inner_break(bytes: [u8], at: Int) -> Bool {
   is_break_at(bytes, at) and has_text(bytes, 0, at) and has_text(bytes, at + 1, bytes.size)
 }
 

@@ -19,6 +19,13 @@ test "a line that isn't UTF-8 is refused at its first bad byte" {
   expect latin1.text() fails Refusal { offset: 4, .. }
 }
 
+test "a line break is refused inside a line's text, and is only a space around it" {
+  gap = each("\r", "\u{b}", "\u{c}", "\u{85}", "\u{2028}", "\u{2029}")
+  expect line(1, "{gap}é {gap} {gap}b").text() fails Refusal(refusal)
+    and refusal.offset == gap.size + 3
+  expect line(1, " {gap}a\tb{gap}\u{a0}").text() == " {gap}a\tb{gap}\u{a0}"
+}
+
 test "the caret stands under the spot, after tabs and wide characters" {
   expect line(7, "北見:\t0 9").refusal(10, "too many").render("week1") == """
     week1:7:7: too many
