@@ -79,3 +79,10 @@ test "no damage to the input causes a panic" (changes: List<(u8, u8)>, cut: u8) 
     for refusal in convert(input[..size]).refusals { expect refusal.render("in").lines().size == 3 }
   }
 }
+
+test "scores after a right-to-left name are kept in order by invisible marks" {
+  mark = "\u{200e}"
+  expect convert("קטר*: 2 0\nB: 0 1").sheets[0].lines()[2] == "{mark}קטר{mark} |  2*  0  |     2"
+  expect convert("קטר*: 9 0\nB: 0 1").refusals[0].render("in").lines()[1..]
+    == ["  {mark}קטר{mark}*: 9 0", "        ^"]
+}
