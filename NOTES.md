@@ -33,6 +33,8 @@
   name.
 - In a name or a title, each run of spaces becomes one space, and a control character is shown as
   U+FFFD.
+- A name or a message that has right-to-left text, such as Hebrew or Arabic, is printed with
+  invisible left-to-right marks (U+200E), so that the scores after it aren't shown in reverse.
 - Windows line endings and byte order marks are accepted. A line that isn't UTF-8 refuses only its
   own game.
 - A line ends with LF or CR LF. Any other line break in the middle of a line's text, such as a lone

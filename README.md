@@ -78,6 +78,7 @@ Once the input has been read, these are proved for any bytes, through to what is
 The proofs take the libraries' word for which characters are spaces, how text is trimmed and split
 into words, and how it's made safe to print. The rest is only tested:
 - Tidying the text of a name or a title, and padding the names so that the first `|` lines up.
+- The marks that stop a right-to-left name from reversing the scores after it.
 - The rule under the heading, and the key under the table.
 - A message's wording, which one is given when a game has several typing mistakes or an end has
   several faults, and how its spot is written as a line, a column and a caret.

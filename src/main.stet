@@ -5,6 +5,7 @@ must only panic explicitly
 
 import cli
 import io
+import unix { Stderr }
 import ./report { Report }
 
 // Prints a score sheet for each curling linescore, showing who held the hammer in each end.
@@ -57,12 +58,12 @@ fn print_report(converted: Report, input_name: Str) -> u8 {
   claim io.write_stdout failed or io.printed() == converted.sheets.join("\n").bytes
 
   // Each refusal is reported once, in order, whatever happens to the sheets.
-  claim before io.print_error(message) {
-    converted.refusals.get(io.print_error.calls.size) is some(refusal)
-      and message == refusal.render(input_name)
+  claim before Stderr.write(message) {
+    converted.refusals.get(Stderr.write.calls.size) is some(refusal)
+      and message == refusal.render(input_name).bytes + ['\n']
   }
 
-  claim io.print_error.calls.size == converted.refusals.size
+  claim Stderr.write.calls.size == converted.refusals.size
 
   // Any other way of printing ends the program on the spot if the reader has gone.
   claim never uses Stdout except [io.write_stdout]
@@ -87,8 +88,9 @@ fn print_report(converted: Report, input_name: Str) -> u8 {
     }
   }
 
-  // These come last, so that they don't scroll away behind the sheets.
-  for refusal in converted.refusals { io.print_error(refusal.render(input_name)) }
+  // These come last, so that they don't scroll away behind the sheets. They're already safe to
+  // print, and io.print_error would spell out their direction marks. A failure has nowhere to go.
+  for refusal in converted.refusals { _ = Stderr.write(refusal.render(input_name) + "\n") }
 
   exit_code
 }

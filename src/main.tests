@@ -193,3 +193,9 @@ test "a line that isn't UTF-8 refuses only its own game" with scenarios {
     }
   })
 }
+
+test "a message keeps its direction marks on the way to standard error" with scenarios {
+  with_tool(() => {
+    expect run_command("", input: "קטר*: 9\nB: 0").stderr.lines()[1] == "  \u{200e}קטר\u{200e}*: 9"
+  })
+}

@@ -1,6 +1,7 @@
 // Lays out a game as a score sheet, in plain text.
 import printf
 import unicode
+import ./direction
 import ./game { Game }
 import ./hammer
 import ./linescore { Mark, Side }
@@ -41,8 +42,8 @@ pub fn render(game: Game) -> Text {
 }
 
 fn table_lines(game: Game) -> List<Text> {
-  spec top_name = printf.replace_control_chars(game.top_name)
-  spec bottom_name = printf.replace_control_chars(game.bottom_name)
+  spec top_name = name_label(game.top_name)
+  spec bottom_name = name_label(game.bottom_name)
   spec name_size = max(width("End"), max(width(top_name), width(bottom_name)))
   spec top_total = signed_decimal(game.score.total(:top))
   spec bottom_total = signed_decimal(game.score.total(:bottom))
@@ -99,11 +100,13 @@ fn heading_row(ends: Int) -> Row {
 
 fn team_row(game: Game, side: Side) -> Row {
   Row {
-    label: printf.replace_control_chars(game.name(side)),
+    label: name_label(game.name(side)),
     cells: team_cells(game, side),
     total: "{game.score.total(side)}",
   }
 }
+
+fn name_label(name: Str) -> Text { direction.keep_order(printf.replace_control_chars(name)) }
 
 fn team_cells(game: Game, side: Side) -> List<Text> {
   spec marks = game.score.row(side)

@@ -1,6 +1,7 @@
 // The input's lines, and messages that point to a spot in one of them.
 import printf
 import unicode
+import ./direction
 
 // A line needn't be valid UTF-8, so that one damaged game doesn't stop the others being read.
 pub data Line { number: Int, bytes: List<u8> }
@@ -211,4 +212,6 @@ pub fn Refusal.render(self, input_name: Str) -> Text {
 }
 
 // A tab's width depends on the terminal, so it's shown as a space to keep the caret in place.
-fn printable(text: Str) -> Text { printf.replace_control_chars(text.replace("\t", " ")) }
+fn printable(text: Str) -> Text {
+  direction.keep_order(printf.replace_control_chars(text.replace("\t", " ")))
+}
