@@ -77,7 +77,8 @@ Once the input has been read, these are proved for any bytes, through to what is
 
 The proofs take the libraries' word for which characters are spaces, how text is trimmed and split
 into words, and how it's made safe to print. The rest is only tested:
-- Tidying the text of a name or a title, and padding the names so that the first `|` lines up.
+- That a name or a title is shown in full and tidied, and that the names are padded so that the
+  first `|` lines up.
 - The marks that stop a right-to-left name from reversing the scores after it.
 - The rule under the heading, and the key under the table.
 - A message's wording, which one is given when a game has several typing mistakes or an end has
@@ -87,5 +88,5 @@ into words, and how it's made safe to print. The rest is only tested:
 
 The tests compare the exact text of sheets and messages with a separate model, src/model.tests. They
 try every game of up to three ends made of 0, 2, 9 and X, longer games at random, one of over 1,000
-ends, and whole files with titles, awkward names and mistakes. They also try damaged and very large
-input.
+ends, and whole files with titles, awkward names and mistakes. They also try names and titles at
+random, and damaged and very large input.

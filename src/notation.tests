@@ -55,6 +55,17 @@ test "a typing mistake is refused on its own line" {
     == "2:6: expected a score from 0 to 8, or X for an end that wasn't played"
 }
 
+test "each mistake in a team's line has its own wording" {
+  expect refusal_of("A* 1\nB: 0")
+    == "1:1: expected a team's name, a colon and its scores, as in \"Red*: 0 2 1\""
+  expect refusal_of("*: 1\nB: 0") == "1:1: the team has no name"
+  expect refusal_of("*A: 1\nB: 0")
+    == "1:1: the hammer's * goes once, between the name and the colon"
+  expect refusal_of("A*:\nB: 0") == "1:4: expected the team's scores after the colon"
+  expect refusal_of("A*: 2 10\nB: 0 0")
+    == "1:7: each end is one digit or X, with spaces between all of the ends or none"
+}
+
 test "a game may begin with a title" {
   expect read_text(" #  Draw at 19:30\nA*: 1\nB: 0").title == "Draw at 19:30"
   expect read_text("A*: 1\nB: 0").title is none

@@ -1,5 +1,6 @@
 // Compares the conversion of one game, from text to text, with the model.
 import unicode
+import ./direction
 import ./model { Gap, Team, Title, Typed }
 
 fn check_against_model(typed: Typed) {
@@ -147,4 +148,52 @@ table Piece | text: Str {
 
 test "no mix of directions changes the order that the numbers are shown in" (pieces: List<Piece>) {
   check_order(pieces.map(piece => piece.text).join(""))
+}
+
+// Leaves out what the notation reserves, and the text that the tests of direction cover.
+fn plain_text(drawn: Str) -> Text {
+  var text = ""
+  for c in drawn.chars {
+    is_reserved = c is '*' | '\n'..='\r' | '\u{85}' | '\u{2028}' | '\u{2029}'
+    if not is_reserved and direction.keep_order("{c}").size == c.utf8_size() { text.push_char(c) }
+  }
+
+  text
+}
+
+// Goes a character at a time, where the real code splits the text into words.
+fn tidied(text: Str) -> Text {
+  var shown = "", is_after_space = false
+  for c in text.chars {
+    if not c.is_space() {
+      if is_after_space and not shown.is_empty() { shown.push(' ') }
+      shown.push_char(if c.is_unsafe_to_print() { '\u{fffd}' } else { c })
+    }
+
+    is_after_space = c.is_space()
+  }
+
+  shown
+}
+
+fn check_shown_in_full(title: Str, top_name: Str, bottom_name: Str) {
+  converted = convert("#{title}\n{top_name}*: 1\n{bottom_name}: 0")
+  lines = converted.sheets[0].split('\n').list()  // lines() would drop a leading U+FEFF.
+  expect lines[0] == tidied(title)
+  expect lines[3].strip_suffix(" |  1* |     1")?.trim_end() == tidied(top_name)
+  expect lines[4].strip_suffix(" |  0  |     0")?.trim_end() == tidied(bottom_name)
+}
+
+test "a title and the names are shown in full, whatever they are" (title: Text, a: Text, b: Text) {
+  check_shown_in_full(plain_text(title), "A{plain_text(a)}", "B{plain_text(b)}")
+}
+
+test "long titles and names are shown in full, with any kind of space tidied" {
+  text = "Royal\u{a0}\u{a0}Caledonian\u{3000}#2: ".repeat(200)
+  check_shown_in_full("{text}*", "A{text}", "B{text}")
+}
+
+test "a mistake far along a line is quoted in full, with the caret under it" {
+  (top, bottom) = ("1002300".repeat(150), "0040005".repeat(150))
+  check_against_model(game(none, top + "10", bottom + "20", top_starts: true, gap: :space))
 }
