@@ -68,12 +68,13 @@ Once the input has been read, these are proved for any bytes, through to what is
   An unplayed end shows an X and no star. Each total is the sum of its row. The heading numbers the
   ends from 1, and from the first `|` on, each score stands under its own end's number and each
   total under "Total".
-- **The output.** Each game gets its own sheet or its own message. Each message is sent once and in
-  order, whatever happens to the sheets. If writing the sheets fails, the exit code is 3 or 141.
-  Otherwise standard output is just the sheets in the order that they were typed, and the exit code
-  is 0 if there were games and none was refused, or else 1.
-- **No panics.** No index or arithmetic in the tool's own code can panic. That doesn't cover the
-  libraries that it calls, or running out of memory.
+- **The output.** Each game gets its own sheet or its own message. Each message is sent once, in order
+  and after the sheets, even if writing those fails. Then the exit code is 3 or 141. Otherwise
+  standard output is just the sheets in the order that they were typed, and the exit code is 0 if
+  there were games and none was refused, or else 1.
+- **No panics.** Neither the tool nor a library that it calls can panic, unless memory runs out.
+
+It's also proved that input that can't be opened or read gives the exit code 2.
 
 The proofs take the libraries' word for which characters are spaces, how text is trimmed and split
 into words, and how it's made safe to print. The rest is only tested:
@@ -83,8 +84,8 @@ into words, and how it's made safe to print. The rest is only tested:
 - The rule under the heading, and the key under the table.
 - A message's wording, which one is given when a game has several typing mistakes or an end has
   several faults, and how its spot is written as a line, a column and a caret.
-- That the messages come after the sheets, the choice of a file or standard input, the exit
-  code 2, and the choice between 3 and 141.
+- The choice of a file or standard input, the exit code for a wrong command line, and the choice
+  between 3 and 141.
 
 The tests compare the exact text of sheets and messages with a separate model, src/model.tests. They
 try every game of up to three ends made of 0, 2, 9 and X, longer games at random, one of over 1,000

@@ -1,7 +1,7 @@
 // The command: reads the input, prints the sheets and the refusals, and chooses the exit code.
 
 // A panic over one game would lose the sheets and the messages of the others.
-must only panic explicitly
+must not panic
 
 import cli
 import io
@@ -40,8 +40,12 @@ fn main() -> u8 {
   claim print_report.calls.size <= 1
   claim never uses Stdout except [print_report, cli.read, cli.report]
 
-  // Apart from --help, there's no other way to succeed.
-  claim if result == 0 { print_report called or cli.report called }
+  // Only --help, a wrong command line or input that can't be read stops the conversion.
+  claim if io.reader_or_stdin failed or io.Reader.read_all failed {
+    result == 2
+  } else {
+    print_report called or cli.report called
+  }
 
   options = cli.read<Options>("linescore") catch e { return cli.report(e) }
   file = options.file?.file()
@@ -64,6 +68,10 @@ fn print_report(converted: Report, input_name: Str) -> u8 {
   }
 
   claim Stderr.write.calls.size == converted.refusals.size
+
+  // The messages come after all of the sheets.
+  claim before Stderr.write(_) { io.write_stdout called }
+  claim before io.write_stdout(_) { Stderr.write never called }
 
   // Any other way of printing ends the program on the spot if the reader has gone.
   claim never uses Stdout except [io.write_stdout]
