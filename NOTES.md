@@ -7,6 +7,11 @@
   Nothing is assumed about a game's length, so ties and any number of ends are accepted.
 - **Is mixed doubles wanted?** There a blank end passes the hammer. SPEC.md says that it stays put,
   so a doubles game with a blank end would get the wrong hammer.
+- **Should other line breaks end a line?** A file with only CRs, or text pasted with a word
+  processor's breaks, is refused at the first one. It could be read as separate lines instead.
+- **May a team's name begin with `#`?** `#1 Seeds*: 1 0` is a title, so its game is refused for
+  having one team, with the caret on the other team's line. Allowing such names would make a title
+  like `# Draw at 19:30` ambiguous.
 
 ## Rules that must always hold
 1. The hammer is shown with the right team: the one that began with it until somebody scores, and
@@ -29,6 +34,7 @@
   is refused.
 - A game may be all X, as after a forfeit. Its totals are 0, and no hammer is shown.
 - The sheet doesn't name a winner, since the scores don't say who conceded.
+- A title that's only `#` is shown as an empty line.
 - A name may contain a colon, but can't contain `*` or begin with `#`. Both teams may have the same
   name.
 - In a name or a title, each run of spaces becomes one space, and a control character is shown as
