@@ -68,10 +68,10 @@ Once the input has been read, these are proved for any bytes, through to what is
   An unplayed end shows an X and no star. Each total is the sum of its row. The heading numbers the
   ends from 1, and from the first `|` on, each score stands under its own end's number and each
   total under "Total".
-- **The output.** Each game gets its own sheet or its own message. Each message is sent once, in order
-  and after the sheets, even if writing those fails. Then the exit code is 3 or 141. Otherwise
-  standard output is just the sheets in the order that they were typed, and the exit code is 0 if
-  there were games and none was refused, or else 1.
+- **The output.** Each game gets its own sheet or its own message. Each message is sent once, in
+  order and after the sheets, whatever happens to those. If writing the sheets fails, the exit code
+  is 3 or 141. Otherwise standard output is just the sheets in the order that they were typed, and
+  the exit code is 0 if there were games and none was refused, or else 1.
 - **No panics.** Neither the tool nor a library that it calls can panic, unless memory runs out.
 
 It's also proved that input that can't be opened or read gives the exit code 2.
