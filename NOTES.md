@@ -1,17 +1,8 @@
 # Notes
 
 ## Open questions
-- **Should one refused game hold back the others?** SPEC.md refuses "a game", so the other games in
-  the input still get their sheets, and the exit code is 1.
-- **What else is an impossible score?** A team has eight stones, so more than 8 in an end is refused.
-  Nothing is assumed about a game's length, so ties and any number of ends are accepted.
-- **Is mixed doubles wanted?** There a blank end passes the hammer. SPEC.md says that it stays put,
-  so a doubles game with a blank end would get the wrong hammer.
-- **Should other line breaks end a line?** A file with only CRs, or text pasted with a word
-  processor's breaks, is refused at the first one. It could be read as separate lines instead.
-- **May a team's name begin with `#`?** `#1 Seeds*: 1 0` is a title, so its game is refused for
-  having one team, with the caret on the other team's line. Allowing such names would make a title
-  like `# Draw at 19:30` ambiguous.
+- **With `--standings`, which message does a game get if its teams have the same name and it's also
+  all X with no F?** The ticket gives no order. It gets the one about the name, which is listed first.
 
 ## Rules that must always hold
 1. The hammer is shown with the right team: the one that began with it until somebody scores, and
@@ -21,8 +12,13 @@
 3. A refusal points to the spot where the mistake is.
 4. An end that wasn't played never looks like a blank, and nobody holds the hammer in it.
 5. The sheet shows each score as it was typed, and each total is the sum of its row.
-6. No game goes missing: each one gets a sheet or a message.
-7. A sheet's columns line up, whatever the names and however many ends there are.
+6. No game goes missing: each one gets a sheet or a message. With `--standings`, each refused game
+   gets a message, and then there's no table.
+7. The columns of a sheet or a table line up, whatever the names and however many ends there are.
+8. A table counts every game in the input exactly once for each of its teams, so over all teams W
+   equals L and PF equals PA.
+9. Every figure in a table agrees with the scores, hammers and forfeits on the same games' sheets.
+10. The table is the same whatever order the games, or a game's two teams, were typed in.
 
 ## Other rules that a user would notice
 - A refused game gets one message, for the first mistake found. Typing mistakes are looked for
@@ -32,11 +28,14 @@
 - The sheets come in the order that their games were typed, and so do the messages.
 - The end in which a team concedes is either played by both teams or X for both, so `2` over `X`
   is refused.
-- A game may be all X, as after a forfeit. Its totals are 0, and no hammer is shown.
+- On the sheet of a game that's all X, the totals are 0, and no hammer is shown.
+- A forfeit that's all X may have one `*` or none, but not two.
+- A line with two Fs among its scores has no forfeit, so the first F is refused like any other letter.
 - The sheet doesn't name a winner, since the scores don't say who conceded.
 - A title that's only `#` is shown as an empty line.
-- A name may contain a colon, but can't contain `*` or begin with `#`. Both teams may have the same
-  name.
+- A name may contain a colon, but can't contain `*`. On a sheet, both teams may have the same name.
+- The table tells teams apart, and lists them, by their names as typed and tidied. So two names that
+  differ only in a control character, or in how an accent is encoded, get two rows that look alike.
 - In a name or a title, each run of spaces becomes one space, and a control character is shown as
   U+FFFD.
 - A name or a message that has right-to-left text, such as Hebrew or Arabic, is printed with
