@@ -35,7 +35,13 @@ Then `tmp/linescore league.txt` prints:
 - An end is one digit from 0 to 8. Put spaces between all of a line's ends, or between none.
 - A blank end is `0` for both teams. An end left unplayed after a concession is `X` (or `x`) for
   both. The sheet has only the ends that you type.
-- A game may begin with a title, on a line that starts with `#`.
+- `F` (or `f`) after a team's last end, with or without spaces before it, means that it forfeited, as
+  in `Ann: 3 0 X F`. The sheet then ends with `Ann forfeited`. An F isn't an end, so it's refused
+  anywhere else among the scores, or with no end before it. If both teams have one, the second is
+  refused, after any other typing mistake and before impossible scores.
+- A game may begin with a title, on a line that starts with `#`. So a name can't begin with `#`.
+
+Mixed doubles isn't supported: a blank end passes the hammer there, but never does here.
 
 ## Mistakes
 A game with a mistake gets a message on standard error in place of its sheet, and the other games

@@ -7,6 +7,7 @@ pub data Game {
   bottom_name: Text,
   first_hammer: Side,
   score: Linescore,
+  forfeited_by: Side? = none,
 }
 
 pub fn Game.name(self, side: Side) -> Str {

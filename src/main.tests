@@ -101,7 +101,7 @@ table Key  | text: Str {
   letter_o | "O"
 }
 
-type Slip = wrong_key(position: u8, Key) | dropped_end | wrong_star
+type Slip = wrong_key(position: u8, Key) | dropped_end | wrong_star | added_f
 
 table BlankLines | lines: Int {
   one            | 1
@@ -133,6 +133,7 @@ fn Typing.team(self, marks: Str, has_star: Bool) -> Team {
     }
     some(:dropped_end) => _ = team.marks.pop()
     some(:wrong_star) => team.has_star = not has_star
+    some(:added_f) => team.has_f = true
   }
 
   team

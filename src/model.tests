@@ -27,7 +27,13 @@ pub table Gap | text: Str {
 }
 
 // A team's line. It has one character in `marks` for each end.
-pub data Team { name: Name = :plain, has_star: Bool, gap: Gap = :space, marks: Text }
+pub data Team {
+  name: Name = :plain,
+  has_star: Bool,
+  gap: Gap = :space,
+  marks: Text,
+  has_f: Bool = false,
+}
 
 pub data Typed { title: Title? = none, top: Team, bottom: Team }
 
@@ -47,7 +53,9 @@ fn Team.up_to(self, end: Int) -> Text {
   "{@label()}:" + @marks[..end].char_list().map(c => "{@gap.text}{c}").join("")
 }
 
-fn Team.line(self) -> Text { @up_to(@marks.size) }
+fn Team.line(self) -> Text {
+  @up_to(@marks.size) + if @has_f { "{@gap.text}F" } else { "" }
+}
 
 fn scores(c: u8) -> Bool { c is '1'..='9' }
 
@@ -58,16 +66,23 @@ fn Typed.at_end(self, is_on_top: Bool, end: Int, message: Str) -> Mistake {
   Mistake { is_on_top, before: team.up_to(end) + gap, message }
 }
 
+fn Typed.at_f(self, is_on_top: Bool, message: Str) -> Mistake {
+  team = if is_on_top { @top } else { @bottom }
+  Mistake { is_on_top, before: team.line().trim_suffix("F"), message }
+}
+
+const not_a_score = "expected a score from 0 to 8, or X for an end that wasn't played"
+
 fn Typed.typing_mistake(self) -> Mistake? {
   for is_on_top in [true, false] {
     team = if is_on_top { @top } else { @bottom }
     if team.marks.is_empty() {
+      if team.has_f { return @at_f(is_on_top, not_a_score) }
       return @at_end(is_on_top, 0, "expected the team's scores after the colon")
     }
 
     if team.marks.bytes.find_where(c => c is not '0'..='9' | 'X' | 'x') is some(end) {
-      message = "expected a score from 0 to 8, or X for an end that wasn't played"
-      return @at_end(is_on_top, end, message)
+      return @at_end(is_on_top, end, not_a_score)
     }
   }
 
@@ -107,6 +122,10 @@ fn fault_in(top: Str, bottom: Str, end: Int) -> (Bool, Text)? {
 
 fn Typed.mistake(self) -> Mistake? {
   if @typing_mistake() is some(mistake) { return mistake }
+  if @top.has_f and @bottom.has_f {
+    return @at_f(is_on_top: false, "both teams have an F, but only one can forfeit")
+  }
+
   for end in 0..max(@top.marks.size, @bottom.marks.size) {
     if fault_in(@top.marks.upper_ascii(), @bottom.marks.upper_ascii(), end)
         is some((is_on_top, why)) {
@@ -162,6 +181,8 @@ pub fn Typed.sheet(self) -> Text {
   add_column(edit lines, ["Total", "", "{total(@top)}", "{total(@bottom)}"])
   is_conceded = @top.marks.upper_ascii().contains("X")
   lines.push(if is_conceded { "* hammer   X not played" } else { "* hammer" })
+  if @top.has_f { lines.push("{@top.name.shown} forfeited") }
+  if @bottom.has_f { lines.push("{@bottom.name.shown} forfeited") }
   if @title is some(title) { lines.insert(0, title.shown) }
   lines.map(line => "{line}\n").join("")
 }

@@ -11,6 +11,7 @@ type Team { line: Line, parsed: TeamLine }
   claim @parsed.mark_offsets.size > 0 and every at in @parsed.mark_offsets { at < @line.bytes.size }
   claim @parsed.colon_offset < @line.bytes.size
   claim if @parsed.star_offset is some(at) { at < @line.bytes.size }
+  claim if @parsed.forfeit_offset is some(at) { at < @line.bytes.size }
 
 // A game's teams are on its last two lines, whether or not it has a title.
 pub spec fn line_of(side: Side, paragraph: [Line]) -> Line {
@@ -38,11 +39,16 @@ spec fn is_team(line: Line) -> Bool {
   text_of(line) is some(text) and not is_title(line) and team_line.has_no_problem(text)
 }
 
+spec fn has_f(line: Line) -> Bool { team_line.typed_f(line.bytes) is not none }
+
 // Whether a paragraph follows the notation, whatever its scores are.
 pub spec fn is_well_typed(paragraph: [Line]) -> Bool {
   if not (paragraph.size == 2 or (paragraph.size == 3 and is_title(paragraph[0]))) { return false }
   (top, bottom) = (line_of(:top, paragraph), line_of(:bottom, paragraph))
-  is_team(top) and is_team(bottom) and top.bytes.has('*') != bottom.bytes.has('*')
+  is_team(top)
+    and is_team(bottom)
+    and top.bytes.has('*') != bottom.bytes.has('*')
+    and not (has_f(top) and has_f(bottom))
 }
 
 pub spec fn is_good_game(paragraph: [Line]) -> Bool {
@@ -90,7 +96,7 @@ spec fn points_to_typing_mistake(refusal: Refusal, paragraph: [Line]) -> Bool {
   match (teams[0].bytes.has('*'), teams[1].bytes.has('*')) {
     (false, false) => line == teams[0] and line.bytes.find_last(':') == at
     (true, true) => line == teams[1] and line.bytes.find('*') == at
-    else => false
+    else => has_f(teams[0]) and line == teams[1] and team_line.typed_f(line.bytes) == at
   }
 }
 
@@ -131,6 +137,13 @@ pub fn read_game(paragraph: [Line]) -> Game {
     }
   }
 
+  // A team forfeited exactly when it has an F after its colon.
+  claim if succeeds {
+    every side: Side {
+      (result.forfeited_by == side) == has_f(line_of(side, paragraph))
+    }
+  }
+
   // Each team has the scores and the name from its own line.
   claim if succeeds {
     every side: Side { result.score.row(side) == marks_of(side, paragraph) }
@@ -159,11 +172,19 @@ pub fn read_game(paragraph: [Line]) -> Game {
   }
 
   first_hammer = starred_side(top, bottom)
+  forfeited_by = forfeiting_side(top, bottom)
   score = Linescore.new(top.parsed.marks, bottom.parsed.marks) catch impossible {
     fail explain(impossible, top, bottom)
   }
 
-  Game { title, top_name: top.parsed.name, bottom_name: bottom.parsed.name, first_hammer, score }
+  Game {
+    title,
+    top_name: top.parsed.name,
+    bottom_name: bottom.parsed.name,
+    first_hammer,
+    score,
+    forfeited_by,
+  }
 }
 
 // Returns none if the line isn't a title.
@@ -199,6 +220,16 @@ fn starred_side(top: Team, bottom: Team) -> Side {
       top.parsed.colon_offset,
       "put a * after the name of the team that began with the hammer",
     )
+  }
+}
+
+fn forfeiting_side(top: Team, bottom: Team) -> Side? {
+  match (top.parsed.forfeit_offset, bottom.parsed.forfeit_offset) {
+    (none, none) => none
+    (some(_), none) => :top
+    (none, some(_)) => :bottom
+    (some(_), some(offset)) =>
+      fail bottom.line.refusal(offset, "both teams have an F, but only one can forfeit")
   }
 }
 

@@ -88,3 +88,19 @@ test "a line break that isn't LF or CR LF is refused, and doesn't hide a line" {
   expect refusal_of("A*: 1 0\rB: 0 1\r") == "1:8: {message}"
   expect refusal_of("C: 1 0\nA: 2 0\u{b}B*: 0 1") == "2:7: {message}"
 }
+
+test "either team may forfeit" {
+  expect read_text("A*: 1 F\nB: 0").forfeited_by == :top
+  expect read_text("A*: 1\nB: 0f").forfeited_by == :bottom
+}
+
+test "a second forfeit is refused after other typing mistakes, and before impossible scores" {
+  expect refusal_of("A*: 1 F\nB: 1 F") == "2:6: both teams have an F, but only one can forfeit"
+  expect refusal_of("A: 1 F\nB: 0 F").starts_with("1:2: put a *")
+  expect refusal_of("A*: 1 F\nB*: 0 F").starts_with("2:2: both teams have a *")
+  expect refusal_of("A*: 1 F\nB: 0 F\nC: 0").starts_with("3:1: a game has only two teams")
+}
+
+test "an F doesn't fill out a short row" {
+  expect refusal_of("A*: 1 F\nB: 0 0") == "1:6: end 2: this row is shorter than the other team's"
+}

@@ -39,6 +39,21 @@ test "every game of up to three ends matches the model" {
   }
 }
 
+test "every short game matches the model, whichever teams have a star or an F" {
+  rows: List<Text> = ["", "0", "2", "9", "X", "0X", "2X", "X0", "Xx"]
+  (top_star, bottom_star) = (each(true, false), each(true, false))
+  (top_f, bottom_f) = (each(true, false), each(true, false))
+  gap = each(Gap.nothing, :space)
+  for top in rows {
+    for bottom in rows {
+      check_against_model(Typed {
+        top: Team { name: :escape, has_star: top_star, gap, marks: top, has_f: top_f },
+        bottom: Team { has_star: bottom_star, gap, marks: bottom, has_f: bottom_f },
+      })
+    }
+  }
+}
+
 type Stones = Int where 1 <= it <= 8
 type Outcome = blank | top(Stones) | bottom(Stones)
 type Conceded = Int where 0 <= it <= 10
@@ -75,7 +90,8 @@ test "every pair of names matches the model, on a sheet and in a message" {
 }
 
 test "no damage to the input causes a panic" (changes: List<(u8, u8)>, cut: u8) {
-  var input = copy "\u{feff}# Final\r\nMüller*: 0 2 X\n北見:\t1 0 x\n\nA:08X\nB*:00X\n".bytes
+  var input =
+    copy "\u{feff}# Final\r\nMüller*: 0 2 X\n北見:\t1 0 x\n\nA:08X\nB*:00X\n\nC*:1 F\nD:0\n".bytes
   for (position, byte) in changes { input[Int(position) % input.size] = byte }
   for size in [input.size, Int(cut) % input.size] {
     for refusal in convert(input[..size]).refusals { expect refusal.render("in").lines().size == 3 }

@@ -28,17 +28,24 @@ spec fn table_line(label: [u8], cells: [[u8]], total: [u8], total_width: Int) ->
 }
 
 pub fn render(game: Game) -> Text {
-  // A sheet is its title, if it has one, and then the lines of its table.
+  // A sheet is its title, if it has one, then the lines of its table, and then who forfeited.
   spec above = if game.title is some(title) {
     printf.replace_control_chars(title).bytes + ['\n']
   } else {
     []
   }
 
-  claim result.bytes == above + table_lines(game).join("\n").bytes + ['\n']
+  spec below = if game.forfeited_by is some(side) {
+    name_label(game.name(side)).bytes + " forfeited\n".bytes
+  } else {
+    []
+  }
+
+  claim result.bytes == above + table_lines(game).join("\n").bytes + ['\n'] + below
 
   title_line = game.title.map(title => printf.replace_control_chars(title) + "\n") else ""
-  title_line + table_lines(game).join("\n") + "\n"
+  forfeit_line = game.forfeited_by.map(side => name_label(game.name(side)) + " forfeited\n") else ""
+  title_line + table_lines(game).join("\n") + "\n" + forfeit_line
 }
 
 fn table_lines(game: Game) -> List<Text> {

@@ -186,7 +186,7 @@ spec fn is_text_at(bytes: [u8], at: Int) -> Bool {
     and not c.is_space()
 }
 
-spec fn has_text(bytes: [u8], from: Int, to: Int) -> Bool {
+pub spec fn has_text(bytes: [u8], from: Int, to: Int) -> Bool {
   any at in from..to { is_text_at(bytes, at) }
 }
 

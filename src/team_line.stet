@@ -1,7 +1,8 @@
-// Reads one team's line, such as "Red*: 0 2 0 X" or "Red*:020X". Each offset counts bytes from the
+// Reads one team's line, such as "Red*: 0 2 0 X" or "Red*:020XF". Each offset counts bytes from the
 // start of the line, and is kept so that a refusal can point to its spot.
 import unicode
 import ./linescore { Mark }
+import ./source
 
 pub data TeamLine {
   name: Text,
@@ -9,6 +10,7 @@ pub data TeamLine {
   colon_offset: Size,
   marks: List<Mark>,
   mark_offsets: List<Size>,
+  forfeit_offset: Size? = none,
 }
 
 pub table Problem | message: Str {
@@ -41,6 +43,20 @@ pub spec fn typed_marks(line: [u8]) -> [Mark] {
   typed_offsets(line).map(at => mark_for(line.get(at) else ' '))
 }
 
+// Where the first F after a line's last colon is.
+pub spec fn typed_f(line: [u8]) -> Int? {
+  colon = try line.find_last(':')
+  colon + 1 + try line[colon + 1..].find_where(byte => byte is 'F' | 'f')
+}
+
+// The scores stop at an F that has an end before it and only spaces after it. Any other F is one of
+// the scores, and so a mistake.
+spec fn scores_end(line: [u8], start: Int) -> Int {
+  f = typed_f(line) else return line.size
+  follows_an_end = any at in start..f { is_mark(line.get(at) else ' ') }
+  if follows_an_end and not source.has_text(line, f + 1, line.size) { f } else { line.size }
+}
+
 // Whether a character begins at `at` that's neither a space, a digit nor an X.
 spec fn is_stray(line: [u8], at: Int) -> Bool {
   if not (0 <= at < line.size and utf8_whole(line, at)) { return false }
@@ -54,17 +70,18 @@ spec fn are_run_together(line: [u8], at: Int) -> Bool {
 
 // Whether the line really has this problem, at this offset.
 pub spec fn has_problem(line: Str, at: Int, problem: Problem) -> Bool {
-  (label, some(scores)) = line.cut_last(':') else return problem is :no_colon and at == 0
+  (label, some(_)) = line.cut_last(':') else return problem is :no_colon and at == 0
   (name, after_star) = label.cut('*')
+  (start, end) = (label.size + 1, scores_end(line, label.size + 1))
   match problem {
     :no_colon => false
     :no_name => at == 0 and unicode.words(name).is_empty()
     :misplaced_star =>
       at == name.size and after_star is some(rest) and not unicode.trim(rest).is_empty()
-    :no_scores => at == label.size + 1 and typed_offsets(line).is_empty()
-    :not_a_score => at > label.size and is_stray(line, at)
+    :no_scores => at == start and typed_offsets(line).is_empty()
+    :not_a_score => start <= at < end and is_stray(line, at)
     :run_together =>
-      at > label.size and are_run_together(line, at) and unicode.words(scores).size > 1
+      start <= at < end and are_run_together(line, at) and unicode.words(line[start..end]).size > 1
   }
 }
 
@@ -90,16 +107,19 @@ pub fn parse(line: Str) -> TeamLine {
   claim if succeeds { result.star_offset == line.bytes.find('*') }
   claim if succeeds { result.colon_offset == line.bytes.find_last(':') }
 
+  // It forfeited exactly when there's an F after its colon.
+  claim if succeeds { result.forfeit_offset == typed_f(line) }
+
   // Scores never contain a colon, but a name may.
   (label, some(_)) = line.cut_last(':') else fail Mistake { offset: 0, problem: :no_colon }
   colon_offset = label.size
   (name, star_offset) = parse_label(label)
-  (marks, mark_offsets) = parse_scores(line, start: colon_offset + 1)
-  if marks.is_empty() {
-    fail Mistake { offset: colon_offset + 1, problem: :no_scores }
-  }
+  start = colon_offset + 1
+  forfeit_offset = find_forfeit(line, start)
+  (marks, mark_offsets) = parse_scores(line, start, end: forfeit_offset else line.size)
+  if marks.is_empty() { fail Mistake { offset: start, problem: :no_scores } }
 
-  TeamLine { name, star_offset, colon_offset, marks, mark_offsets }
+  TeamLine { name, star_offset, colon_offset, marks, mark_offsets, forfeit_offset }
 }
 
 // Returns the name, and the offset of its star if it has one.
@@ -115,42 +135,51 @@ fn parse_label(label: Str) -> (Text, Size?) {
   (name, after_star.map(_ => before_star.size))
 }
 
-// Returns the marks from the offset `start` on, and their offsets.
-fn parse_scores(line: Str, start: Size) -> (List<Mark>, List<Size>) {
-  require line.is_boundary(start)
-  claim if succeeds { result.1 == marks_between(line, start, line.size) }
+// Finds an F that follows the last end. Any other F is left for parse_scores to refuse.
+fn find_forfeit(line: Str, start: Size) -> Size? {
+  require start <= line.size
+
+  offset = start + try line.bytes[start..].find_where(byte => byte is 'F' | 'f')
+  follows_an_end = line.bytes[start..offset].any(byte => parse_mark(Char(byte)) is not none)
+  if follows_an_end and line[offset + 1..].chars.all(c => c.is_space()) { offset } else { none }
+}
+
+// Returns the marks between the offsets `start` and `end`, and their offsets.
+fn parse_scores(line: Str, start: Size, end: Size) -> (List<Mark>, List<Size>) {
+  require start <= end, line.is_boundary(start), line.is_boundary(end)
+  claim if succeeds { result.1 == marks_between(line, start, end) }
   claim if succeeds { result.0.size == result.1.size }
   claim if succeeds {
     every i, at in result.1 { result.0[i] == mark_for(line.get(at) else ' ') }
   }
 
   claim if succeeds {
-    every at in start..line.size { line[at] != '*' }
+    every at in start..end { line[at] != '*' }
   }
 
   claim if succeeds {
-    every at in start..line.size { not is_stray(line, at) }
+    every at in start..end { not is_stray(line, at) }
   }
 
-  claim if succeeds and unicode.words(line[start..]).size > 1 {
-    every at in start..line.size { not are_run_together(line, at) }
+  claim if succeeds and unicode.words(line[start..end]).size > 1 {
+    every at in start..end { not are_run_together(line, at) }
   }
 
   claim if fails Mistake(mistake) {
     mistake.offset >= start and match mistake.problem {
       :not_a_score => is_stray(line, mistake.offset)
       :run_together =>
-        are_run_together(line, mistake.offset) and unicode.words(line[start..]).size > 1
+        are_run_together(line, mistake.offset) and unicode.words(line[start..end]).size > 1
       else => false
     }
   }
 
-  scores = line[start..]
+  scores = line[start..end]
   is_spaced = unicode.words(scores).size > 1
   var marks = List<Mark>(), offsets = List<Size>()
   var next = start
   for c in scores.chars {
-    invariant start <= next <= line.size and _rest == line.bytes[next..]
+    invariant start <= next <= end and _rest == line.bytes[next..end]
     invariant offsets == marks_between(line, start, next)
     invariant marks.size == offsets.size
     invariant every i, at in offsets { marks[i] == mark_for(line.get(at) else ' ') }

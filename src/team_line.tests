@@ -35,3 +35,25 @@ test "nothing but a digit or an X is taken for a score" {
   word = each("-", "-1", "O", ".", "*", "٣", "²")
   expect parse("Red: 0 {word} 1") fails Mistake { offset: 7, problem: :not_a_score }
 }
+
+test "an F after the last end is a forfeit and not an end, however it's spaced" {
+  scores = each("3 0 X F", "3 0 Xf", "30XF", "30X f", "30X\u{a0}F\u{3000} ")
+  parsed = parse("Fife: {scores}")
+  expect parsed.marks == marks("30X")
+  expect parsed.forfeit_offset == scores.upper_ascii().find('F').map(at => at + 6)
+}
+
+test "an F in a name isn't a forfeit" { expect parse("1: 2 F: 0").forfeit_offset is none }
+
+test "any other F is refused just as another letter would be" {
+  scores =
+    each("F", " f ", "F 1", "1 F 0", "1F0", "1 F F", "10FF", "10F F", "10 F 1", "1 F.", "1 F*")
+  expect parse("Red:{scores.upper_ascii().replace("F", "G")}") fails Mistake(expected)
+    and parse("Red:{scores}") fails Mistake(found)
+    and found == expected
+}
+
+test "a forfeit doesn't hide or move a mistake before it" {
+  expect parse("Red: 2 10 F") fails Mistake { offset: 7, problem: :run_together }
+  expect parse("Red: 21O F") fails Mistake { offset: 7, problem: :not_a_score }
+}
