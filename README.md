@@ -31,7 +31,8 @@ Then `tmp/linescore league.txt` prints:
 ## The notation
 - A game is two lines, one for each team: its name, a colon and its points in each end. Don't type
   the total. Leave a blank line between games, and save the file as UTF-8.
-- A `*` after a name marks the team that began with the hammer.
+- A `*` after a name marks the team that began with the hammer. A forfeit in which every end is X
+  needs none.
 - An end is one digit from 0 to 8. Put spaces between all of a line's ends, or between none.
 - A blank end is `0` for both teams. An end left unplayed after a concession is `X` (or `x`) for
   both. The sheet has only the ends that you type.

@@ -71,6 +71,8 @@ fn Typed.at_f(self, is_on_top: Bool, message: Str) -> Mistake {
   Mistake { is_on_top, before: team.line().trim_suffix("F"), message }
 }
 
+fn Typed.is_all_x(self) -> Bool { (@top.marks + @bottom.marks).bytes.all(c => c is 'X' | 'x') }
+
 const not_a_score = "expected a score from 0 to 8, or X for an end that wasn't played"
 
 fn Typed.typing_mistake(self) -> Mistake? {
@@ -90,6 +92,8 @@ fn Typed.typing_mistake(self) -> Mistake? {
   if @top.has_star {
     message = "both teams have a *, but only one begins with the hammer"
     Mistake { is_on_top: false, before: @bottom.name.typed, message }
+  } else if (@top.has_f or @bottom.has_f) and @is_all_x() {
+    none
   } else {
     message = "put a * after the name of the team that began with the hammer"
     Mistake { is_on_top: true, before: @top.name.typed, message }

@@ -41,13 +41,26 @@ spec fn is_team(line: Line) -> Bool {
 
 spec fn has_f(line: Line) -> Bool { team_line.typed_f(line.bytes) is not none }
 
+spec fn is_all_x(line: Line) -> Bool {
+  every mark in team_line.typed_marks(line.bytes) { mark is :unplayed }
+}
+
+// One team has a star, though a forfeit in which every end is X needs none.
+spec fn has_right_stars(top: Line, bottom: Line) -> Bool {
+  match (top.bytes.has('*'), bottom.bytes.has('*')) {
+    (true, true) => false
+    (false, false) => (has_f(top) or has_f(bottom)) and is_all_x(top) and is_all_x(bottom)
+    else => true
+  }
+}
+
 // Whether a paragraph follows the notation, whatever its scores are.
 pub spec fn is_well_typed(paragraph: [Line]) -> Bool {
   if not (paragraph.size == 2 or (paragraph.size == 3 and is_title(paragraph[0]))) { return false }
   (top, bottom) = (line_of(:top, paragraph), line_of(:bottom, paragraph))
   is_team(top)
     and is_team(bottom)
-    and top.bytes.has('*') != bottom.bytes.has('*')
+    and has_right_stars(top, bottom)
     and not (has_f(top) and has_f(bottom))
 }
 
@@ -93,10 +106,12 @@ spec fn points_to_typing_mistake(refusal: Refusal, paragraph: [Line]) -> Bool {
   if teams.has(line) and points_to_bad_team(refusal) { return true }
   if teams.size < 2 { return line == paragraph[paragraph.size - 1] and at == 0 }
   if teams.size > 2 { return line == teams[2] and at == 0 }
-  match (teams[0].bytes.has('*'), teams[1].bytes.has('*')) {
-    (false, false) => line == teams[0] and line.bytes.find_last(':') == at
-    (true, true) => line == teams[1] and line.bytes.find('*') == at
-    else => has_f(teams[0]) and line == teams[1] and team_line.typed_f(line.bytes) == at
+  if has_right_stars(teams[0], teams[1]) {
+    has_f(teams[0]) and line == teams[1] and team_line.typed_f(line.bytes) == at
+  } else if teams[0].bytes.has('*') {
+    line == teams[1] and line.bytes.find('*') == at
+  } else {
+    line == teams[0] and line.bytes.find_last(':') == at
   }
 }
 
@@ -210,17 +225,24 @@ fn read_team(line: Line) -> Team {
   Team { line, parsed }
 }
 
-fn starred_side(top: Team, bottom: Team) -> Side {
+fn starred_side(top: Team, bottom: Team) -> Side? {
   match (top.parsed.star_offset, bottom.parsed.star_offset) {
     (some(_), none) => :top
     (none, some(_)) => :bottom
     (some(_), some(offset)) =>
       fail bottom.line.refusal(offset, "both teams have a *, but only one begins with the hammer")
+    (none, none) if is_forfeit_before_play(top.parsed, bottom.parsed) => none
     (none, none) => fail top.line.refusal(
       top.parsed.colon_offset,
       "put a * after the name of the team that began with the hammer",
     )
   }
+}
+
+fn is_forfeit_before_play(top: TeamLine, bottom: TeamLine) -> Bool {
+  (top.forfeit_offset is not none or bottom.forfeit_offset is not none)
+    and top.marks.all(mark => mark is :unplayed)
+    and bottom.marks.all(mark => mark is :unplayed)
 }
 
 fn forfeiting_side(top: Team, bottom: Team) -> Side? {

@@ -104,3 +104,13 @@ test "a second forfeit is refused after other typing mistakes, and before imposs
 test "an F doesn't fill out a short row" {
   expect refusal_of("A*: 1 F\nB: 0 0") == "1:6: end 2: this row is shorter than the other team's"
 }
+
+test "only a forfeit in which every end is X needs no star" {
+  expect read_text("A: X X\nB: xxF").first_hammer is none
+  expect read_text("A*: X F\nB: X").first_hammer == :top
+  expect refusal_of("A*: X F\nB*: X").starts_with("2:2: both teams have a *")
+  expect refusal_of("A: X F\nB: X F").starts_with("2:6: both teams have an F")
+  for text in ["A: X\nB: X", "A: 0 X F\nB: 0 X", "A: X F\nB: 0"] {
+    expect refusal_of(text).starts_with("1:2: put a *")
+  }
+}

@@ -3,7 +3,6 @@ import printf
 import unicode
 import ./direction
 import ./game { Game }
-import ./hammer
 import ./linescore { Mark, Side }
 
 // One line of the table, before it's padded. It has a cell for each end.
@@ -125,14 +124,14 @@ fn team_cells(game: Game, side: Side) -> List<Text> {
   // An end that was played shows the team's points, and a star if it held the hammer.
   claim every i, mark in marks {
     if mark is :points(points) {
-      has_hammer = hammer.holders(game.first_hammer, game.score.played)[i] == side
+      has_hammer = game.hammers()[i] == side
       result[i].bytes == [u8('0' + points), if has_hammer { '*' } else { ' ' }]
     }
   }
 
   claim every cell in result { cell.size == 2 and cell.bytes.char_count() == 2 }
 
-  holders = hammer.holders(game.first_hammer, game.score.played)
+  holders = game.hammers()
   var cells = List<Text>()
   for index, end in game.score.played {
     cells.push(played_cell(end.points(side), has_hammer: holders[index] == side))
