@@ -5,6 +5,10 @@ pub const stones_per_team = 8
 // The team on the top row of a linescore, or the one on the bottom row.
 pub type Side = top | bottom
 
+pub fn Side.opponent(self) -> Side {
+  if self is :top { :bottom } else { :top }
+}
+
 pub type Points = Int where 0 <= it <= stones_per_team
 
 // What one team's row says about one end. It may be impossible.
