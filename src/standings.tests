@@ -1,0 +1,46 @@
+import ./notation
+import ./source
+
+fn rows_of(text: Str) -> List<Row> {
+  rows(source.paragraphs(text).map(lines => notation.read_game(lines)))
+}
+
+fn order_of(text: Str) -> List<Text> { rows_of(text).map(row => "{row.rank} {row.team}") }
+
+test "a team's games are added up, whichever line it's on" {
+  expect rows_of("A*: 210\nB: 001\n\nB*: 10\nA: 01\n\nA: X F\nC: X")[0] == Row {
+    rank: 1,
+    team: "A",
+    games: 3,
+    wins: 1,
+    losses: 1,
+    ties: 1,
+    league_points: 3,
+    points_for: 4,
+    points_against: 2,
+    steals: 1,
+    forces: 2,
+    hammer_percent: 50,
+  }
+}
+
+test "two games that are just alike both count" {
+  expect rows_of("A*: 1\nB: 0\n\nA*: 1\nB: 0").map(row => row.games) == [2, 2]
+}
+
+test "names are one team only if they're identical once their spaces are tidied" {
+  expect order_of("A  B*: 1\na b: 0\n\n A\u{a0}B *: 1\nAB: 0") == ["1 A B", "2 AB", "2 a b"]
+  expect order_of("\u{7}*: 0\n\u{1}: 0\n\né*: 0\ne\u{301}: 0")
+    == ["1 \u{1}", "1 \u{7}", "1 e\u{301}", "1 é"]
+}
+
+test "teams that share a rank are listed in code point order" {
+  expect order_of("🥌*: 0\n\u{ff21}: 0\n\na*: 0\nZ: 0\n\nZa*: 0\nZ b: 0")
+    == ["1 Z", "1 Z b", "1 Za", "1 a", "1 \u{ff21}", "1 🥌"]
+}
+
+test "a share is rounded to the nearest percent, with halves going up" {
+  expect [percent(1, 8), percent(1, 3), percent(2, 3), percent(1, 200), percent(1, 201)]
+    == [13, 33, 67, 1, 0]
+  expect percent(0, 0) is none
+}
