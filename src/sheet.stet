@@ -112,7 +112,7 @@ fn team_row(game: Game, side: Side) -> Row {
   }
 }
 
-fn name_label(name: Str) -> Text { direction.keep_order(printf.replace_control_chars(name)) }
+pub fn name_label(name: Str) -> Text { direction.keep_order(printf.replace_control_chars(name)) }
 
 fn team_cells(game: Game, side: Side) -> List<Text> {
   spec marks = game.score.row(side)
