@@ -202,6 +202,29 @@ pub fn read_game(paragraph: [Line]) -> Game {
   }
 }
 
+// Reads a game for the standings, which can only count one that has two teams and a result.
+pub fn read_league_game(paragraph: [Line]) -> Game {
+  require not paragraph.is_empty()
+
+  game = read_game(paragraph)
+  if game.top_name == game.bottom_name {
+    fail paragraph[paragraph.size - 1].refusal(
+      0,
+      "both teams have the same name, but a team can't play itself",
+    )
+  }
+
+  if game.score.played.is_empty() and game.forfeited_by is none {
+    top = read_team(paragraph[paragraph.size - 2])
+    fail top.line.refusal(
+      top.parsed.mark_offsets[0],
+      "no end was played, so add an F for the team that forfeited, or leave the game out",
+    )
+  }
+
+  game
+}
+
 // Returns none if the line isn't a title.
 fn read_title(line: Line) -> Text? {
   after_hash = try unicode.trim(line.text()).strip_prefix("#")

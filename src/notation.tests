@@ -3,8 +3,10 @@ import ./rows { marks }
 fn read_text(text: Str) -> Game { read_game(source.paragraphs(text)[0]) }
 
 // Returns the line, the column and the reason that a game is refused with.
+fn place_and_reason(refusal: Refusal) -> Text { refusal.render("").lines()[0].trim_prefix(":") }
+
 fn refusal_of(text: Str) -> Text {
-  _ = read_text(text) catch refusal { return refusal.render("").lines()[0].trim_prefix(":") }
+  _ = read_text(text) catch refusal { return place_and_reason(refusal) }
   "accepted"
 }
 
@@ -113,4 +115,30 @@ test "only a forfeit in which every end is X needs no star" {
   for text in ["A: X\nB: X", "A: 0 X F\nB: 0 X", "A: X F\nB: 0"] {
     expect refusal_of(text).starts_with("1:2: put a *")
   }
+}
+
+fn league_refusal_of(text: Str) -> Text {
+  _ = read_league_game(source.paragraphs(text)[0]) catch refusal {
+    return place_and_reason(refusal)
+  }
+
+  "accepted"
+}
+
+test "the standings refuse a team that plays itself, at the start of the second line" {
+  message = "both teams have the same name, but a team can't play itself"
+  expect league_refusal_of("# One\nA  B*: 1\n  A B: 0") == "3:1: {message}"
+  expect league_refusal_of(each("A*: X\nA: X", "A: X\nA: X F")) == "2:1: {message}"
+  expect league_refusal_of("A*: 1\na: 0") == "accepted"
+}
+
+test "the standings refuse a game that's all X with no F, at the first team's first X" {
+  expect league_refusal_of("# X\nX: x:  x X\nB*: XX")
+    == "2:8: no end was played, so add an F for the team that forfeited, or leave the game out"
+  expect league_refusal_of(each("A: X F\nB: X", "A*: X\nB: X F", "A*: 0 X\nB: 0 X")) == "accepted"
+}
+
+test "the standings give any other mistake first" {
+  text = each("A*: 1\nA: 1", "A: X\nB: X", "A*: X\nB: X X", "A*: 1 F\nA: 0 F")
+  expect league_refusal_of(text) == refusal_of(text)
 }
