@@ -1,7 +1,7 @@
 # linescore
 
 Turns compact curling linescores into printable score sheets, works out who held the hammer (the
-last stone) in each end, and refuses impossible scores.
+last stone) in each end, and refuses impossible scores. It can also print a league's standings.
 
 Build it with `stet build -o tmp/linescore`. It reads a file, or standard input if you name none
 or `-`. Save this as `league.txt`:
@@ -44,6 +44,39 @@ Then `tmp/linescore league.txt` prints:
 
 Mixed doubles isn't supported: a blank end passes the hammer there, but never does here.
 
+## Standings
+`tmp/linescore --standings league.txt` reads the same input, and prints one table in place of the
+sheets:
+
+    Rank  Team       GP  W  L  T  Pts  PF  PA  Steals  Forces  Hammer
+    -----------------------------------------------------------------
+       1  Bob         1  1  0  0    2   4   3       0       0     33%
+       1  Sweepers    1  1  0  0    2   7   3       1       1    100%
+       3  Ann         1  0  1  0    0   3   4       1       1    100%
+       3  Red Rocks   1  0  1  0    0   3   7       0       0     33%
+
+Names are shown as on a sheet. Two names are one team when they're identical once their spaces are
+tidied, so capitals matter.
+- **GP, W, L and T** count games, wins, losses and ties. The higher total wins, and equal totals tie.
+  But a team that forfeits loses and its opponent wins, whatever the totals. The ends that were
+  played still count in the other figures.
+- **Pts** is 2 for a win and 1 for a tie.
+- **PF and PA** add up the team's totals and its opponents'.
+- **Steals** counts the ends in which it scored without the hammer.
+- **Forces** counts the ends in which its opponent held the hammer and scored exactly 1.
+- **Hammer** is, of the ends in which it held the hammer and either team scored, the share in which
+  it scored 2 or more. It's rounded to the nearest percent, halves up, or `-` with no such ends.
+
+Most Pts comes first. Teams level on Pts are ordered by the Pts won in games among just those teams.
+Any smaller group that's still level is ordered the same way among just its own teams, and so on.
+Teams that this can't separate share a rank, as in 1, 2, 2, 4, and are listed by name, in Unicode
+code point order.
+
+With `--standings`, two more kinds of otherwise good game are refused: one whose teams have the same
+name, at column 1 of the second team's line, and one that's all X with no F, at the first team's
+first X. A table that lacks a game would mislead, so if any game is refused, you get every message
+and no table.
+
 ## Mistakes
 A game with a mistake gets a message on standard error in place of its sheet, and the other games
 are still printed. `printf 'Ann*: 0 2 0\nBob:  1 1 0\n' | tmp/linescore` says:
@@ -52,9 +85,9 @@ are still printed. `printf 'Ann*: 0 2 0\nBob:  1 1 0\n' | tmp/linescore` says:
       Bob:  1 1 0
               ^
 
-The exit code is 0 if every game got a sheet, 1 if one was refused or there were none, and 2 if the
-command line is wrong or the input can't be read. It's 3 if the sheets couldn't be written, or 141
-if their reader left early, as `| head` does. The messages are printed even then.
+The exit code is 0 if every game was accepted, 1 if one was refused or there were none, and 2 if the
+command line is wrong or the input can't be read. It's 3 if the output couldn't be written, or 141
+if its reader left early, as `| head` does. The messages are printed even then.
 
 ## What's proved, and what's only tested
 Once the input has been read, these are proved for any bytes, through to what is printed:

@@ -12,14 +12,16 @@ import ./report { Report }
 //
 // Write a line for each team, and leave a blank line between games:
 //
-//     # An optional title
 //     Red*: 0 2 0 1 X X
 //     Blue: 0 0 3 0 X X
 //
 // The * marks the team that began with the hammer, and X is an end that wasn't played.
 // The spaces may be left out, as in Red*:0201XX.
+// An F after a team's last end means that it forfeited, as in Blue: 0 0 3 X F.
+// A game may begin with a title, on a line that starts with #.
 data Options {
   file: cli.FileOrDash?,  // the linescores, which are read from standard input if this is left out
+  standings: Bool,        // print one table of the league's standings in place of the sheets
 }
 
 Options is cli.Cli { file as "FILE" }
@@ -32,7 +34,11 @@ const exit_reader_gone: u8 = 141  // This is what a shell expects of a command b
 fn main() -> u8 {
   // What's printed is the conversion of the input that was read, and it decides the exit code.
   claim before print_report(converted, _) {
-    any io.Reader.read_all(_) returned input { converted == report.convert(input) }
+    any read_options() returned options {
+      any io.Reader.read_all(_) returned input {
+        converted == if options.standings { report.tabulate(input) } else { report.convert(input) }
+      }
+    }
   }
 
   claim after io.Reader.read_all(_) returned _ { print_report called }
@@ -47,14 +53,17 @@ fn main() -> u8 {
     print_report called or cli.report called
   }
 
-  options = cli.read<Options>("linescore") catch e { return cli.report(e) }
+  options = read_options() catch e { return cli.report(e) }
   file = options.file?.file()
   input = io.reader_or_stdin(file?.path()).read_all() catch e {
     return io.report(exit_unreadable, "linescore: {e}")
   }
 
-  print_report(report.convert(input), input_name: file?.text() else "<stdin>")
+  converted = if options.standings { report.tabulate(input) } else { report.convert(input) }
+  print_report(converted, input_name: file?.text() else "<stdin>")
 }
+
+fn read_options() -> Options { cli.read<Options>("linescore") }
 
 // Returns the exit code.
 fn print_report(converted: Report, input_name: Str) -> u8 {

@@ -1,7 +1,10 @@
-// Turns a whole input into sheets and refusals.
+// Turns a whole input into sheets or standings, and refusals.
+import ./game { Game }
 import ./notation
 import ./sheet
 import ./source { Line, Refusal }
+import ./standings
+import ./standings_table
 
 pub data Report { sheets: List<Text> = [], refusals: List<Refusal> = [] }
 
@@ -62,6 +65,18 @@ pub fn convert(input: [u8]) -> Report {
   }
 
   report
+}
+
+// The standings are the only sheet. A table that lacks a game would mislead, so there's none if any
+// game is refused.
+pub fn tabulate(input: [u8]) -> Report {
+  var games = List<Game>(), refusals = List<Refusal>()
+  for lines in source.paragraphs(input) {
+    games.push(notation.read_league_game(lines)) catch refusal { refusals.push(refusal) }
+  }
+
+  if games.is_empty() or not refusals.is_empty() { return Report { refusals } }
+  Report { sheets: [standings_table.render(standings.rows(games))] }
 }
 
 proof fn count_one_more(games: [List<Line>], at: Int) {

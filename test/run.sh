@@ -53,4 +53,8 @@ if [ -w /dev/full ]; then
   expect_exit 3 sh -c '"$PROGRAM" in > /dev/full'
   expect_text err 'the output is incomplete'
   expect_text err 'in:5:7: end 1: both teams scored'
+
+  # A refusal leaves no table to lose.
+  expect_exit 1 sh -c '"$PROGRAM" --standings in > /dev/full'
+  expect_exit 3 sh -c 'head -n 2 in | "$PROGRAM" --standings > /dev/full'
 fi
