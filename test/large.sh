@@ -28,3 +28,21 @@ test "$(grep '^Red' out | tr -cd '*' | wc -c)" -eq 1
 test "$(grep '^Blue' out | tr -cd '*' | wc -c)" -eq 200000
 test "$(head -n 4 out | awk '{ print length }' | sort -u | wc -l)" -eq 1
 test "$(awk 'NR == 1 { for (i = 3; i <= NF - 2; i++) n += $i == i - 2; print n }' out)" = 200001
+
+"$PROGRAM" --standings long > out
+grep -qx '   1  Red    1  1  0  0    2   1   0       0       0      0%' out
+
+# Without its last game, which is impossible, the first file gets a table.
+head -n 200000 many | "$PROGRAM" --standings > out
+grep -qx '   1  Blue  50000  50000      0  0  100000  350000  150000       0   50000    100%' out
+
+# Each of 100,000 teams plays once, so half of them share first place.
+awk 'BEGIN { for (i = 1; i <= 50000; i++) print "W" i "*: 2\nL" i ": 0\n" }' > pairs
+"$PROGRAM" --standings pairs > out
+test "$(grep -c '^    1  W' out)" = 50000
+test "$(grep -c '^50001  L' out)" = 50000
+
+# Each team beats the next, so the tie takes the most rounds to break: one for each team.
+awk 'BEGIN { for (i = 1; i < 2000; i++) print i "*: 2\n" i + 1 ": 0\n" }' > ladder
+"$PROGRAM" --standings ladder > out
+test "$(awk '$1 == NR - 2 && $2 == $1 { in_order++ } END { print in_order }' out)" = 2000
