@@ -103,6 +103,25 @@ fn is_only_spaces(bytes: [u8]) -> Bool {
   bytes.utf8() is some(text) and text.chars.all(c => c.is_space())
 }
 
+// Whether there are only spaces from the offset `start` on.
+pub fn is_blank_from(text: Str, start: Size) -> Bool {
+  require text.is_boundary(start)
+  claim result == not has_text(text, start, text.size)
+
+  spec var offset = start
+  for c in text[start..].chars {
+    invariant start <= offset <= text.size and _rest == text.bytes[offset..]
+    invariant not has_text(text, start, offset)
+
+    prove utf8_whole(text, offset) and Int(c) == utf8_point(text, offset)
+    prove is_text_at(text, offset) == not c.is_space()
+    if not c.is_space() { return false }
+    spec offset += c.utf8_size()
+  }
+
+  true
+}
+
 pub fn Line.refusal(self, offset: Size, message: Str) -> Refusal {
   require offset <= @bytes.size
 
@@ -179,7 +198,7 @@ spec fn is_break_at(bytes: [u8], at: Int) -> Bool {
 }
 
 // Whether a character that isn't a space begins at `at`.
-spec fn is_text_at(bytes: [u8], at: Int) -> Bool {
+pub spec fn is_text_at(bytes: [u8], at: Int) -> Bool {
   0 <= at < bytes.size
     and utf8_whole(bytes, at)
     and Char.of(u32.wrap(utf8_point(bytes, at))) is some(c)

@@ -116,7 +116,9 @@ pub fn parse(line: Str) -> TeamLine {
   (name, star_offset) = parse_label(label)
   start = colon_offset + 1
   forfeit_offset = find_forfeit(line, start)
-  (marks, mark_offsets) = parse_scores(line, start, end: forfeit_offset else line.size)
+  end = forfeit_offset else line.size
+  proof no_mark_follows_the_scores(line, start)
+  (marks, mark_offsets) = parse_scores(line, start, end)
   if marks.is_empty() { fail Mistake { offset: start, problem: :no_scores } }
 
   TeamLine { name, star_offset, colon_offset, marks, mark_offsets, forfeit_offset }
@@ -137,16 +139,19 @@ fn parse_label(label: Str) -> (Text, Size?) {
 
 // Finds an F that follows the last end. Any other F is left for parse_scores to refuse.
 fn find_forfeit(line: Str, start: Size) -> Size? {
-  require start <= line.size
+  proved require line.bytes.find_last(':') == start - 1
+  claim (result else line.size) == scores_end(line, start)
+  claim result is none or result == typed_f(line)
 
   offset = start + try line.bytes[start..].find_where(byte => byte is 'F' | 'f')
   follows_an_end = line.bytes[start..offset].any(byte => parse_mark(Char(byte)) is not none)
-  if follows_an_end and line[offset + 1..].chars.all(c => c.is_space()) { offset } else { none }
+  if follows_an_end and source.is_blank_from(line, offset + 1) { offset } else { none }
 }
 
 // Returns the marks between the offsets `start` and `end`, and their offsets.
 fn parse_scores(line: Str, start: Size, end: Size) -> (List<Mark>, List<Size>) {
   require start <= end, line.is_boundary(start), line.is_boundary(end)
+  proved require not is_mark(line.get(end) else ' ')
   claim if succeeds { result.1 == marks_between(line, start, end) }
   claim if succeeds { result.0.size == result.1.size }
   claim if succeeds {
@@ -206,6 +211,20 @@ fn parse_scores(line: Str, start: Size, end: Size) -> (List<Mark>, List<Size>) {
   }
 
   (marks, offsets)
+}
+
+proof fn no_mark_follows_the_scores(line: [u8], start: Int) {
+  require line.find_last(':') == start - 1
+
+  spec end = scores_end(line, start)
+  claim typed_offsets(line) == marks_between(line, start, end)
+
+  prove every at in end..line.size { not is_mark(line[at]) } by {
+    prove at == end or not source.is_text_at(line, at)
+  }
+
+  prove marks_between(line, end, line.size).is_empty()
+  marks_join(line, start, end, line.size)
 }
 
 proof fn marks_join(line: [u8], from: Int, middle: Int, to: Int) {
