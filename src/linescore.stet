@@ -6,6 +6,8 @@ pub const stones_per_team = 8
 pub type Side = top | bottom
 
 pub fn Side.opponent(self) -> Side {
+  claim result != self
+
   if self is :top { :bottom } else { :top }
 }
 

@@ -206,6 +206,23 @@ pub fn read_game(paragraph: [Line]) -> Game {
 pub fn read_league_game(paragraph: [Line]) -> Game {
   require not paragraph.is_empty()
 
+  // A game is read, or refused, just as it is for its sheet, apart from two more refusals.
+  claim if read_game(paragraph) fails Refusal(expected) {
+    fails Refusal(refusal) and refusal == expected
+  }
+
+  claim if read_game(paragraph) returns typed {
+    if typed.top_name == typed.bottom_name {
+      fails Refusal(refusal) and refusal.line == line_of(:bottom, paragraph) and refusal.offset == 0
+    } else if typed.score.played.is_empty() and typed.forfeited_by is none {
+      fails Refusal(refusal)
+        and refusal.line == line_of(:top, paragraph)
+        and team_line.typed_offsets(refusal.line.bytes).first() == refusal.offset
+    } else {
+      succeeds and result == typed
+    }
+  }
+
   game = read_game(paragraph)
   if game.top_name == game.bottom_name {
     fail paragraph[paragraph.size - 1].refusal(

@@ -70,13 +70,70 @@ pub fn convert(input: [u8]) -> Report {
 // The standings are the only sheet. A table that lacks a game would mislead, so there's none if any
 // game is refused.
 pub fn tabulate(input: [u8]) -> Report {
-  var games = List<Game>(), refusals = List<Refusal>()
-  for lines in source.paragraphs(input) {
-    games.push(notation.read_league_game(lines)) catch refusal { refusals.push(refusal) }
+  spec league = read_league(source.paragraphs(input))
+  claim result.refusals == league.refusals
+  claim if league.games.size > 0 and league.refusals.is_empty() {
+    result.sheets == [standings_table.render(standings.rows(league.games))]
+  } else {
+    result.sheets.is_empty()
   }
 
+  League { games, refusals } = read_league(source.paragraphs(input))
   if games.is_empty() or not refusals.is_empty() { return Report { refusals } }
   Report { sheets: [standings_table.render(standings.rows(games))] }
+}
+
+data League { games: List<Game> = [], refusals: List<Refusal> = [] }
+
+fn read_league(paragraphs: [List<Line>]) -> League {
+  proved require every lines in paragraphs { lines.size > 0 }
+  claim result.games.size + result.refusals.size == paragraphs.size
+
+  // If nothing is refused, every game is there, once.
+  claim if result.refusals.is_empty() {
+    every i, lines in paragraphs {
+      notation.read_league_game(lines) returns game and result.games[i] == game
+    }
+  }
+
+  // Each game that's refused has its refusal, and there are no others.
+  claim every lines in paragraphs {
+    if notation.read_league_game(lines) fails Refusal(refusal) { result.refusals.has(refusal) }
+  }
+
+  claim every refusal in result.refusals {
+    any lines in paragraphs {
+      notation.read_league_game(lines) fails Refusal(own) and own == refusal
+    }
+  }
+
+  var league = League {}
+  for at, lines in paragraphs {
+    invariant league.games.size + league.refusals.size == at
+    invariant if league.refusals.is_empty() {
+      every i in 0..at {
+        notation.read_league_game(paragraphs[i]) returns game and league.games[i] == game
+      }
+    }
+
+    invariant every i in 0..at {
+      if notation.read_league_game(paragraphs[i]) fails Refusal(refusal) {
+        league.refusals.has(refusal)
+      }
+    }
+
+    invariant every refusal in league.refusals {
+      any i in 0..at {
+        notation.read_league_game(paragraphs[i]) fails Refusal(own) and own == refusal
+      }
+    }
+
+    league.games.push(notation.read_league_game(lines)) catch refusal {
+      league.refusals.push(refusal)
+    }
+  }
+
+  league
 }
 
 proof fn count_one_more(games: [List<Line>], at: Int) {

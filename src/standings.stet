@@ -3,6 +3,8 @@ import ./appearance { Appearance }
 import ./game { Game }
 import ./ranking { Meeting }
 
+part proofs/standings
+
 // There's no limit on games or ends, so the sums over both are kept in a type that can't overflow.
 pub data Row {
   rank: Int,
@@ -19,29 +21,153 @@ pub data Row {
   hammer_percent: i128?,
 }
 
+spec fn of_team(appearances: [Appearance], team: [u8]) -> [Appearance] {
+  appearances.filter(each => each.team == team)
+}
+
+// Whether a percentage is less than half a percent too low, and at most half a percent too high.
+spec fn is_share(share: i128?, part: Int, whole: Int) -> Bool {
+  if share is some(rounded) {
+    (2 * rounded - 1) * whole <= 200 * part < (2 * rounded + 1) * whole
+  } else {
+    whole == 0
+  }
+}
+
+spec fn is_sum_of(row: Row, played: [Appearance]) -> Bool {
+  row.games == played.size
+    and row.wins == played.count(each => each.league_points == 2)
+    and row.losses == played.count(each => each.league_points == 0)
+    and row.ties == played.count(each => each.league_points == 1)
+    and row.league_points == 2 * row.wins + row.ties
+    and row.points_for == played.sum(each => each.points_for)
+    and row.points_against == played.sum(each => each.points_against)
+    and row.steals == played.sum(each => each.steals)
+    and row.forces == played.sum(each => each.forces)
+    and is_share(
+      row.hammer_percent,
+      played.sum(each => each.conversions),
+      played.sum(each => each.hammer_ends),
+    )
+}
+
+// Each team has just one row, which adds up all of its own appearances and no others.
+spec fn is_table_of(listed: [Row], appearances: [Appearance]) -> Bool {
+  listed.all_distinct(row => row.team)
+    and (every each in appearances {
+      any row in listed { row.team == each.team }
+    })
+    and every row in listed {
+      row.games > 0 and is_sum_of(row, of_team(appearances, row.team))
+    }
+}
+
+spec fn ranks_follow_points(listed: [Row]) -> Bool {
+  every a in listed {
+    every b in listed {
+      if a.league_points > b.league_points { a.rank < b.rank }
+    }
+  }
+}
+
+spec fn has_every_opponent(appearances: [Appearance]) -> Bool {
+  every each in appearances {
+    any other in appearances { other.team == each.opponent }
+  }
+}
+
 pub fn rows(games: [Game]) -> List<Row> {
+  claim is_table_of(result, appearances_in(games))
+  claim ranks_follow_points(result)
+  claim every i in 1..result.size {
+    (result[i - 1].rank, result[i - 1].team) <= (result[i].rank, result[i].team)
+  }
+
+  // Every win is somebody's loss, and every point was scored against somebody.
+  claim result.sum(row => row.games) == 2 * games.size
+  claim result.sum(row => row.wins) == result.sum(row => row.losses)
+  claim result.sum(row => row.points_for) == result.sum(row => row.points_against)
+
   // Sorting first means that nothing after it can depend on the order that things were typed in.
-  ranked_rows(appearances_in(games).sorted())
+  appearances = appearances_in(games).sorted()
+  listed = team_rows(appearances).sorted_by(row => (row.rank, row.team[..]))
+  proof table_ignores_order(team_rows(appearances), appearances, listed, appearances_in(games))
+  proof columns_add_up(listed, appearances_in(games))
+  listed
 }
 
 fn appearances_in(games: [Game]) -> List<Appearance> {
-  games.map(game => Appearance.new(game, :top)) + games.map(game => Appearance.new(game, :bottom))
+  // Each game is there once for each of its teams.
+  claim result
+    == games.map(game => Appearance.new(game, :top))
+      + games.map(game => Appearance.new(game, :bottom))
+
+  claim has_every_opponent(result)
+  claim result.sum(each => each.points_for) == result.sum(each => each.points_against)
+  claim result.count(each => each.league_points == 2)
+    == result.count(each => each.league_points == 0)
+
+  tops = games.map(game => Appearance.new(game, :top))
+  bottoms = games.map(game => Appearance.new(game, :bottom))
+  prove every i in 0..games.size { are_opposite(tops[i], bottoms[i]) }
+  proof opposites_balance(tops, bottoms)
+  tops + bottoms
 }
 
-fn ranked_rows(appearances: [Appearance]) -> List<Row> {
+spec fn are_opposite(a: Appearance, b: Appearance) -> Bool {
+  a.team == b.opponent
+    and a.opponent == b.team
+    and a.league_points + b.league_points == 2
+    and a.points_for == b.points_against
+    and a.points_against == b.points_for
+}
+
+proof fn opposites_balance(tops: [Appearance], bottoms: [Appearance]) {
+  require tops.size == bottoms.size, every i in 0..tops.size { are_opposite(tops[i], bottoms[i]) }
+
+  spec both = tops + bottoms
+  claim has_every_opponent(both)
+  claim both.sum(each => each.points_for) == both.sum(each => each.points_against)
+  claim both.count(each => each.league_points == 2) == both.count(each => each.league_points == 0)
+}
+
+fn team_rows(appearances: [Appearance]) -> List<Row> {
+  proved require has_every_opponent(appearances)
+  claim is_table_of(result, appearances)
+  claim ranks_follow_points(result)
+
   teams = appearances.group_by(each => each.team).entry_list()
   positions = Map.of_pairs(List.filled_by(teams.size, i => (teams[i].key, i)))
-  ranks = ranking.ranks(teams.map(team => team.value.map(each => Meeting {
-    opponent: positions[each.opponent],
-    points: each.league_points,
-  })))
+  prove every team in teams { positions.has(team.key) }
+  prove every _, position in positions { 0 <= position < teams.size }
+  prove every each in appearances { positions.has(each.opponent) }
+  prove every team in teams { team.value == of_team(appearances, team.key) }
+  prove every team in teams {
+    every each in team.value { positions.has(each.opponent) }
+  }
 
-  List
-    .filled_by(teams.size, i => add_up(ranks[i], teams[i].key, teams[i].value))
-    .sorted_by(row => (row.rank, row.team[..]))
+  ranks = ranking.ranks(teams.map(team => meetings(team.value, positions)))
+  List.filled_by(teams.size, i => add_up(ranks[i], teams[i].key, teams[i].value))
+}
+
+fn meetings(played: [Appearance], positions: Map<Text, Int>) -> List<Meeting> {
+  proved require every each in played {
+    positions.get(each.opponent) is some(position) and 0 <= position <= Size.max_items()
+  }
+
+  claim result.size == played.size
+  claim every i, meeting in result { positions.get(played[i].opponent) == meeting.opponent }
+  claim ranking.all_points(result) == played.sum(each => each.league_points)
+
+  played.map(each => Meeting { opponent: positions[each.opponent], points: each.league_points })
 }
 
 fn add_up(rank: Int, team: Str, played: [Appearance]) -> Row {
+  claim result.rank == rank and result.team == team
+  claim result.league_points == played.sum(each => each.league_points)
+  claim is_sum_of(result, played)
+
+  proof points_come_from_wins_and_ties(played)
   Row {
     rank,
     team,
@@ -63,5 +189,41 @@ fn add_up(rank: Int, team: Str, played: [Appearance]) -> Row {
 
 // Rounds to the nearest whole percent, with halves going up.
 fn percent(part: i128, whole: i128) -> i128? {
+  proved require 0 <= part <= 1 << 112, 0 <= whole <= 1 << 112  // No sum of Sizes is larger.
+  claim is_share(result, part, whole)
+
   if whole == 0 { none } else { (200 * part + whole) / (2 * whole) }
+}
+
+// The table is the same whatever order the games were typed in.
+pub proof fn order_of_games_is_ignored(a: [Game], b: [Game]) {
+  require is_permutation(a, b)
+  claim rows(a) == rows(b)
+
+  permutation_map(a, b, game => Appearance.new(game, :top))
+  permutation_map(a, b, game => Appearance.new(game, :bottom))
+  prove is_permutation(appearances_in(a), appearances_in(b))
+  sort_alike(appearances_in(a), appearances_in(b))
+}
+
+// It's also the same if any of the games have their two teams the other way round.
+pub proof fn order_of_teams_is_ignored(a: [Game], b: [Game]) {
+  require a.size == b.size,
+    every i in 0..a.size { a[i] == b[i] or appearance.is_swapped(a[i], b[i]) }
+  claim rows(a) == rows(b)
+
+  spec a_tops = a.map(game => Appearance.new(game, :top))
+  spec a_bottoms = a.map(game => Appearance.new(game, :bottom))
+  spec b_tops = b.map(game => Appearance.new(game, :top))
+  spec b_bottoms = b.map(game => Appearance.new(game, :bottom))
+  prove every i in 0..a.size {
+    if a[i] != b[i] { a_tops[i] == b_bottoms[i] and a_bottoms[i] == b_tops[i] }
+  } by {
+    appearance.side_is_ignored(a[i], b[i], :top)
+    appearance.side_is_ignored(a[i], b[i], :bottom)
+  }
+
+  swaps_keep_items(a_tops, a_bottoms, b_tops, b_bottoms)
+  prove is_permutation(appearances_in(a), appearances_in(b))
+  sort_alike(appearances_in(a), appearances_in(b))
 }

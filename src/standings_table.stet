@@ -20,6 +20,8 @@ pub fn render(rows: [Row]) -> Text {
 }
 
 fn cells(row: Row) -> List<Text> {
+  claim result.size == headings.size
+
   [
     "{row.rank}",
     sheet.name_label(row.team),
@@ -37,12 +39,17 @@ fn cells(row: Row) -> List<Text> {
 }
 
 fn column_width(body: [List<Text>], column: Int) -> Int {
+  require 0 <= column < headings.size
+  proved require every line in body { line.size == headings.size }
+
   var widest = headings[column].size
   for line in body { widest = max(widest, unicode.display_width(line[column])) }
   widest
 }
 
 fn lay_out(line: [Text], widths: [Int]) -> Text {
+  require line.size == widths.size
+
   List
     .filled_by(line.size, column => if column == team_column {
       unicode.pad_end(line[column], widths[column])

@@ -1,0 +1,96 @@
+// The lemmas that the standings' claims need.
+part of standings
+
+proof fn points_come_from_wins_and_ties(played: [Appearance]) {
+  claim played.sum(each => each.league_points)
+    == 2 * played.count(each => each.league_points == 2)
+      + played.count(each => each.league_points == 1)
+
+  if played.size > 0 { points_come_from_wins_and_ties(played[..played.size - 1]) }
+}
+
+proof fn sums_ignore_order(row: Row, a: [Appearance], b: [Appearance]) {
+  require is_permutation(a, b), is_sum_of(row, of_team(a, row.team))
+  claim is_sum_of(row, of_team(b, row.team))
+
+  permutation_filter(a, b, each => each.team == row.team)
+  prove is_permutation(of_team(a, row.team), of_team(b, row.team))
+}
+
+proof fn table_ignores_order(
+  listed: [Row],
+  appearances: [Appearance],
+  relisted: [Row],
+  reordered: [Appearance],
+) {
+  require is_table_of(listed, appearances)
+  require is_permutation(listed, relisted), is_permutation(appearances, reordered)
+  claim is_table_of(relisted, reordered)
+
+  prove every row in listed { is_sum_of(row, of_team(reordered, row.team)) } by {
+    sums_ignore_order(row, appearances, reordered)
+  }
+}
+
+proof fn columns_add_up(listed: [Row], appearances: [Appearance]) {
+  decreases listed.size
+  require is_table_of(listed, appearances)
+  claim listed.sum(row => row.games) == appearances.size
+  claim listed.sum(row => row.wins) == appearances.count(each => each.league_points == 2)
+  claim listed.sum(row => row.losses) == appearances.count(each => each.league_points == 0)
+  claim listed.sum(row => row.points_for) == appearances.sum(each => each.points_for)
+  claim listed.sum(row => row.points_against) == appearances.sum(each => each.points_against)
+
+  if listed.last() is some(last) {
+    earlier = listed[..listed.size - 1]
+    others = appearances.filter(each => each.team != last.team)
+    permutation_partition(
+      appearances,
+      each => each.team == last.team,
+      each => each.team != last.team,
+    )
+    without_last_row(listed, appearances)
+    columns_add_up(earlier, others)
+  } else {
+    prove appearances.first() is none
+  }
+}
+
+proof fn without_last_row(listed: [Row], appearances: [Appearance]) {
+  require listed.size > 0, is_table_of(listed, appearances)
+
+  spec earlier = listed[..listed.size - 1]
+  spec others = appearances.filter(each => each.team != listed[listed.size - 1].team)
+  claim is_table_of(earlier, others)
+
+  prove every row in earlier { of_team(others, row.team) == of_team(appearances, row.team) } by {
+    other_teams_stay(appearances, listed[listed.size - 1].team, row.team)
+  }
+}
+
+proof fn other_teams_stay(appearances: [Appearance], removed: [u8], team: [u8]) {
+  require team != removed
+  claim of_team(appearances.filter(each => each.team != removed), team)
+    == of_team(appearances, team)
+}
+
+proof fn swaps_keep_items(a: [Appearance], b: [Appearance], c: [Appearance], d: [Appearance]) {
+  require a.size == b.size, a.size == c.size, a.size == d.size
+  require every i in 0..a.size { (a[i], b[i]) == (c[i], d[i]) or (a[i], b[i]) == (d[i], c[i]) }
+  claim every x: Appearance {
+    a.count_of(x) + b.count_of(x) == c.count_of(x) + d.count_of(x)
+  }
+
+  claim is_permutation(a + b, c + d)
+
+  if a.size > 0 { swaps_keep_items(a[1..], b[1..], c[1..], d[1..]) }
+}
+
+proof fn sort_alike(a: [Appearance], b: [Appearance]) {
+  require is_permutation(a, b), a.size <= Size.max_items(), b.size <= Size.max_items()
+  claim a.sorted() == b.sorted()
+
+  prove is_permutation(a.sorted(), b.sorted())
+
+  permutation_sorted(a.sorted(), b.sorted(), (x, y) => x < y)
+}
