@@ -51,7 +51,6 @@ pub fn ranks(teams: [List<Meeting>]) -> List<Int> {
 
   var current = List.filled(teams.size, 1)
   loop {
-    invariant current.size == teams.size
     invariant (every rank in current { rank == 1 }) or every a in 0..teams.size {
       every b in 0..teams.size {
         if all_points(teams[a]) > all_points(teams[b]) { current[a] < current[b] }
@@ -80,11 +79,6 @@ fn break_ties(teams: [List<Meeting>], current: [Int]) -> List<Int> {
     every b in 0..teams.size { (keys[a] < keys[b]) == is_ahead(teams, current, a, b) }
   }
 
-  prove every team in 0..teams.size {
-    count_below(keys, keys[team])
-      == range_list(0, teams.size).count(other => is_ahead(teams, current, other, team))
-  }
-
   rank_by(keys)
 }
 
@@ -98,16 +92,7 @@ fn rank_by(keys: [(Int, Int)]) -> List<Int> {
     every b in 0..keys.size { (result[a] < result[b]) == (keys[a] < keys[b]) }
   }
 
-  prove every a in 0..keys.size {
-    every b in 0..keys.size {
-      (count_below(keys, keys[a]) < count_below(keys, keys[b])) == (keys[a] < keys[b])
-    }
-  } by {
-    counts_keep_order(keys, keys[a], keys[b])
-  }
-
   in_order = keys.sorted()
-  prove every key in keys { count_below(in_order, key) == count_below(keys, key) }
   keys.map(key => 1 + position_of(in_order, key))
 }
 
@@ -116,16 +101,6 @@ fn position_of(in_order: [(Int, Int)], key: (Int, Int)) -> Size {
   claim result == count_below(in_order, key)
 
   in_order.partition_point(other => other < key)
-}
-
-proof fn counts_keep_order(keys: [(Int, Int)], a: (Int, Int), b: (Int, Int)) {
-  claim if a < b {
-    count_below(keys, a) + Int(keys.has(a)) <= count_below(keys, b)
-  } else {
-    count_below(keys, a) >= count_below(keys, b)
-  }
-
-  if keys.size > 0 { counts_keep_order(keys[..keys.size - 1], a, b) }
 }
 
 // The points won against the teams that have this rank.

@@ -108,26 +108,7 @@ fn read_league(paragraphs: [List<Line>]) -> League {
   }
 
   var league = League {}
-  for at, lines in paragraphs {
-    invariant league.games.size + league.refusals.size == at
-    invariant if league.refusals.is_empty() {
-      every i in 0..at {
-        notation.read_league_game(paragraphs[i]) returns game and league.games[i] == game
-      }
-    }
-
-    invariant every i in 0..at {
-      if notation.read_league_game(paragraphs[i]) fails Refusal(refusal) {
-        league.refusals.has(refusal)
-      }
-    }
-
-    invariant every refusal in league.refusals {
-      any i in 0..at {
-        notation.read_league_game(paragraphs[i]) fails Refusal(own) and own == refusal
-      }
-    }
-
+  for lines in paragraphs {
     league.games.push(notation.read_league_game(lines)) catch refusal {
       league.refusals.push(refusal)
     }

@@ -113,8 +113,6 @@ pub fn is_blank_from(text: Str, start: Size) -> Bool {
     invariant start <= offset <= text.size and _rest == text.bytes[offset..]
     invariant not has_text(text, start, offset)
 
-    prove utf8_whole(text, offset) and Int(c) == utf8_point(text, offset)
-    prove is_text_at(text, offset) == not c.is_space()
     if not c.is_space() { return false }
     spec offset += c.utf8_size()
   }
@@ -198,7 +196,7 @@ spec fn is_break_at(bytes: [u8], at: Int) -> Bool {
 }
 
 // Whether a character that isn't a space begins at `at`.
-pub spec fn is_text_at(bytes: [u8], at: Int) -> Bool {
+spec fn is_text_at(bytes: [u8], at: Int) -> Bool {
   0 <= at < bytes.size
     and utf8_whole(bytes, at)
     and Char.of(u32.wrap(utf8_point(bytes, at))) is some(c)

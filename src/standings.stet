@@ -109,7 +109,6 @@ fn appearances_in(games: [Game]) -> List<Appearance> {
 
   tops = games.map(game => Appearance.new(game, :top))
   bottoms = games.map(game => Appearance.new(game, :bottom))
-  prove every i in 0..games.size { are_opposite(tops[i], bottoms[i]) }
   proof opposites_balance(tops, bottoms)
   tops + bottoms
 }
@@ -202,7 +201,6 @@ pub proof fn order_of_games_is_ignored(a: [Game], b: [Game]) {
 
   permutation_map(a, b, game => Appearance.new(game, :top))
   permutation_map(a, b, game => Appearance.new(game, :bottom))
-  prove is_permutation(appearances_in(a), appearances_in(b))
   sort_alike(appearances_in(a), appearances_in(b))
 }
 
@@ -220,10 +218,8 @@ pub proof fn order_of_teams_is_ignored(a: [Game], b: [Game]) {
     if a[i] != b[i] { a_tops[i] == b_bottoms[i] and a_bottoms[i] == b_tops[i] }
   } by {
     appearance.side_is_ignored(a[i], b[i], :top)
-    appearance.side_is_ignored(a[i], b[i], :bottom)
   }
 
   swaps_keep_items(a_tops, a_bottoms, b_tops, b_bottoms)
-  prove is_permutation(appearances_in(a), appearances_in(b))
   sort_alike(appearances_in(a), appearances_in(b))
 }

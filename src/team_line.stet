@@ -219,9 +219,7 @@ proof fn no_mark_follows_the_scores(line: [u8], start: Int) {
   spec end = scores_end(line, start)
   claim typed_offsets(line) == marks_between(line, start, end)
 
-  prove every at in end..line.size { not is_mark(line[at]) } by {
-    prove at == end or not source.is_text_at(line, at)
-  }
+  prove every at in end..line.size { not is_mark(line[at]) }
 
   prove marks_between(line, end, line.size).is_empty()
   marks_join(line, start, end, line.size)

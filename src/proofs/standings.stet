@@ -14,7 +14,6 @@ proof fn sums_ignore_order(row: Row, a: [Appearance], b: [Appearance]) {
   claim is_sum_of(row, of_team(b, row.team))
 
   permutation_filter(a, b, each => each.team == row.team)
-  prove is_permutation(of_team(a, row.team), of_team(b, row.team))
 }
 
 proof fn table_ignores_order(
@@ -89,8 +88,4 @@ proof fn swaps_keep_items(a: [Appearance], b: [Appearance], c: [Appearance], d: 
 proof fn sort_alike(a: [Appearance], b: [Appearance]) {
   require is_permutation(a, b), a.size <= Size.max_items(), b.size <= Size.max_items()
   claim a.sorted() == b.sorted()
-
-  prove is_permutation(a.sorted(), b.sorted())
-
-  permutation_sorted(a.sorted(), b.sorted(), (x, y) => x < y)
 }
