@@ -94,8 +94,9 @@ Once the input has been read, these are proved for any bytes, through to what is
 - **Finding the games.** Every line that isn't blank is kept, once, in order and with its own line
   number. The games are split at blank lines and nowhere else.
 - **Reading a game.** The hammer begins with the team whose line has the `*`, with or without a
-  title. Each team's scores are just the digits and Xs after the last colon on its own line. No
-  line of an accepted game has a line break of any kind in the middle of its text.
+  title. Each team's scores are just the digits and Xs after the last colon on its own line, and it
+  forfeited exactly when there's an F there. No line of an accepted game has a line break of any
+  kind in the middle of its text.
 - **Refusing.** A game is refused exactly when it breaks the notation, both teams score in an end, a
   score is over 8, only one team has played an end, the rows differ in length, or play goes on after
   an X.
@@ -107,21 +108,37 @@ Once the input has been read, these are proved for any bytes, through to what is
 - **The sheet.** A played end shows the team's points, and a star exactly when it held the hammer.
   An unplayed end shows an X and no star. Each total is the sum of its row. The heading numbers the
   ends from 1, and from the first `|` on, each score stands under its own end's number and each
-  total under "Total".
-- **The output.** Each game gets its own sheet or its own message. Each message is sent once, in
-  order and after the sheets, whatever happens to those. If writing the sheets fails, the exit code
-  is 3 or 141. Otherwise standard output is just the sheets in the order that they were typed, and
-  the exit code is 0 if there were games and none was refused, or else 1.
+  total under "Total". A last line names the team that forfeited, if one did.
+- **The output.** Each game gets its own sheet or its own message, unless you ask for standings.
+  Each message is sent once, in order and after the sheets, whatever happens to those. If writing
+  the sheets fails, the exit code is 3 or 141. Otherwise standard output is just the sheets in the
+  order that they were typed, and the exit code is 0 if there were games and none was refused, or
+  else 1.
 - **No panics.** Neither the tool nor a library that it calls can panic, unless memory runs out.
+
+With `--standings`, the exit codes follow the same rules, and these are proved of the table's rows:
+- **Refusing.** Games are read or refused just as for their sheets, apart from the two more kinds,
+  which are refused at their spots. Every refused game gets its message, and there's a table exactly
+  when there were games and none was refused.
+- **Counting.** Each team has one row, which counts each of its games once. Over all teams, W equals
+  L and PF equals PA.
+- **The figures,** and the rounding of Hammer, follow the rules above, from the same scores, hammers
+  and forfeits that the sheets show.
+- **The order.** More Pts always means a better rank, and the rows are listed by rank and then name.
+  They're the same whatever order the games, or any game's two teams, are in.
 
 It's also proved that input that can't be opened or read gives the exit code 2.
 
 The proofs take the libraries' word for which characters are spaces, how text is trimmed and split
 into words, and how it's made safe to print. The rest is only tested:
-- That a name or a title is shown in full and tidied, and that the names are padded so that the
-  first `|` lines up.
+- That a name or a title is shown in full and tidied, which also decides when two names are one
+  team, and that the names are padded so that the first `|` lines up.
 - The marks that stop a right-to-left name from reversing the scores after it.
-- The rule under the heading, and the key under the table.
+- The rule under a sheet's heading, and its key.
+- How the standings' rows are laid out as text, and the order of the messages with `--standings`.
+- The ranks of teams that are level on Pts. One round of breaking ties is proved to follow the rule,
+  and so is that another would change nothing at the end. Looking up each opponent for it, and going
+  from round to round, are only tested.
 - A message's wording, which one is given when a game has several typing mistakes or an end has
   several faults, and how its spot is written as a line, a column and a caret.
 - The choice of a file or standard input, the exit code for a wrong command line, and the choice
@@ -131,3 +148,6 @@ The tests compare the exact text of sheets and messages with a separate model, s
 try every game of up to three ends made of 0, 2, 9 and X, longer games at random, one of over 1,000
 ends, and whole files with titles, awkward names and mistakes. They also try names and titles at
 random, and damaged and very large input.
+
+The standings of random leagues are compared with src/league_model.tests, which counts them from the
+printed sheets.
