@@ -2,7 +2,8 @@
 
 ## Open questions
 - **With `--standings`, which message does a game get if its teams have the same name and it's also
-  all X with no F?** The ticket gives no order. It gets the one about the name, which is listed first.
+  all X with no F?** The ticket gives no order. It gets the one about the name, which is listed
+  first.
 
 ## Rules that must always hold
 1. The hammer is shown with the right team: the one that began with it until somebody scores, and
@@ -30,7 +31,8 @@
   is refused.
 - On the sheet of a game that's all X, the totals are 0, and no hammer is shown.
 - A forfeit that's all X may have one `*` or none, but not two.
-- A line with two Fs among its scores has no forfeit, so the first F is refused like any other letter.
+- A line with two Fs among its scores has no forfeit, so the first F is refused like any other
+  letter.
 - The sheet doesn't name a winner, since the scores don't say who conceded.
 - A title that's only `#` is shown as an empty line.
 - A name may contain a colon, but can't contain `*`. On a sheet, both teams may have the same name.

@@ -36,8 +36,8 @@ Then `tmp/linescore league.txt` prints:
 - An end is one digit from 0 to 8. Put spaces between all of a line's ends, or between none.
 - A blank end is `0` for both teams. An end left unplayed after a concession is `X` (or `x`) for
   both. The sheet has only the ends that you type.
-- `F` (or `f`) after a team's last end, with or without spaces before it, means that it forfeited, as
-  in `Ann: 3 0 X F`. The sheet then ends with `Ann forfeited`. An F isn't an end, so it's refused
+- `F` (or `f`) after a team's last end, with or without spaces before it, means that it forfeited,
+  as in `Ann: 3 0 X F`. The sheet then ends with `Ann forfeited`. An F isn't an end, so it's refused
   anywhere else among the scores, or with no end before it. If both teams have one, the second is
   refused, after any other typing mistake and before impossible scores.
 - A game may begin with a title, on a line that starts with `#`. So a name can't begin with `#`.
@@ -57,8 +57,8 @@ sheets:
 
 Names are shown as on a sheet. Two names are one team when they're identical once their spaces are
 tidied, so capitals matter.
-- **GP, W, L and T** count games, wins, losses and ties. The higher total wins, and equal totals tie.
-  But a team that forfeits loses and its opponent wins, whatever the totals. The ends that were
+- **GP, W, L and T** count games, wins, losses and ties. The higher total wins, and equal totals
+  tie. But a team that forfeits loses and its opponent wins, whatever the totals. The ends that were
   played still count in the other figures.
 - **Pts** is 2 for a win and 1 for a tie.
 - **PF and PA** add up the team's totals and its opponents'.
