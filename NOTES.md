@@ -1,9 +1,10 @@
 # Notes
 
 ## Open questions
-- **With `--standings`, which message does a game get if its teams have the same name and it's also
-  all X with no F?** The ticket gives no order. It gets the one about the name, which is listed
-  first.
+- **Is code point order the right last resort for a team's spelling?** Of spellings that are equally
+  common, and alike in having a capital, the ticket says that the one typed first will do. That
+  would break rule 10, since moving a game could change a name, and even the order of the rows. So
+  the first in code point order is shown: `MacDonald` before `Macdonald`, and `ANN` before `Ann`.
 
 ## Rules that must always hold
 1. The hammer is shown with the right team: the one that began with it until somebody scores, and
@@ -20,6 +21,9 @@
    equals L and PF equals PA.
 9. Every figure in a table agrees with the scores, hammers and forfeits on the same games' sheets.
 10. The table is the same whatever order the games, or a game's two teams, were typed in.
+11. A slip in capitals never changes a team's figures or its rank.
+12. Names that differ in anything more than capitals and tidied spaces are never counted as one team.
+13. Each name in a table is one that was really typed for that team, shown as on a sheet.
 
 ## Other rules that a user would notice
 - A refused game gets one message, for the first mistake found. Typing mistakes are looked for
@@ -36,8 +40,14 @@
 - The sheet doesn't name a winner, since the scores don't say who conceded.
 - A title that's only `#` is shown as an empty line.
 - A name may contain a colon, but can't contain `*`. On a sheet, both teams may have the same name.
-- The table tells teams apart, and lists them, by their names as typed and tidied. So two names that
-  differ only in a control character, or in how an accent is encoded, get two rows that look alike.
+- The table tells teams apart by their tidied names, ignoring only capitals, and lists them by the
+  chosen spelling as it was typed and tidied. So two names that differ only in a control character,
+  or in how an accent is encoded, get two rows that look alike.
+- Simple case folding pairs `I` with `i`, and Turkish `İ` and `ı` with nothing. So `IŞIK` and `Işık`
+  are two teams.
+- In choosing a team's spelling, a capital is any upper-case or title-case character, such as `ǅ`.
+- With `--standings`, a game that has the same team twice, and is also all X with no F, gets the
+  message about the name.
 - In a name or a title, each run of spaces becomes one space, and a control character is shown as
   U+FFFD.
 - A name or a message that has right-to-left text, such as Hebrew or Arabic, is printed with
