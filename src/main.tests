@@ -391,6 +391,8 @@ test "two forfeits are refused, but a sheet may be all X with one name twice" wi
 test "there's no table if a game can't be counted, or there are none" with scenarios {
   (input, message) = each(
     ("Red*: 1 0\nBlue: 0 2\n\nRed  Rocks*: 1 0\nRed Rocks: 0 2\n", "<stdin>:5:1: both teams"),
+    ("Ann*: 1 0\nBob: 0 2\n\nRed Rocks*: 1 0\nRED  rocks: 0 2\n", "<stdin>:5:1: both teams"),
+    ("Émile*: X X\némile: X X\n", "<stdin>:2:1: both teams"),
     ("Red*: X X\nBlue: X X\n\nAnn*: 1 0\nBob: 0 2\n", "<stdin>:1:7: no end was played"),
     ("\n", "linescore: the input has no games\n"),
   )
@@ -398,5 +400,27 @@ test "there's no table if a game can't be counted, or there are none" with scena
     outcome = run_command("--standings", input)
     expect outcome.exit_code == 1 and outcome.stdout == ""
     expect outcome.stderr.starts_with(message)
+  })
+}
+
+test "a sheet shows its names as they were typed, and Ann may play ANN" with scenarios {
+  stdout = """
+    End |  1   2  | Total
+    ----+---------+------
+    Ann |  1*  0  |     1
+    ANN |  0   2* |     2
+    * hammer
+
+    End |  1  | Total
+    ----+-----+------
+    ann |  X  |     0
+    Ann |  X  |     0
+    * hammer   X not played
+    ann forfeited
+
+    """
+  with_tool(() => {
+    expect run_command("", input: "Ann*: 1 0\nANN: 0 2\n\nann: X F\nAnn: X\n")
+      == CommandResult { stdout }
   })
 }

@@ -4,6 +4,7 @@ import ./game { Game }
 import ./linescore { Impossible, Linescore, Mark, Side }
 import ./source { Line, Refusal }
 import ./team_line { TeamLine }
+import ./team_name
 
 // A team's line, as it was typed and as it was understood.
 type Team { line: Line, parsed: TeamLine }
@@ -212,7 +213,7 @@ pub fn read_league_game(paragraph: [Line]) -> Game {
   }
 
   claim if read_game(paragraph) returns typed {
-    if typed.top_name == typed.bottom_name {
+    if team_name.key(typed.top_name) == team_name.key(typed.bottom_name) {
       fails Refusal(refusal) and refusal.line == line_of(:bottom, paragraph) and refusal.offset == 0
     } else if typed.score.played.is_empty() and typed.forfeited_by is none {
       fails Refusal(refusal)
@@ -224,7 +225,7 @@ pub fn read_league_game(paragraph: [Line]) -> Game {
   }
 
   game = read_game(paragraph)
-  if game.top_name == game.bottom_name {
+  if team_name.key(game.top_name) == team_name.key(game.bottom_name) {
     fail paragraph[paragraph.size - 1].refusal(
       0,
       "both teams have the same name, but a team can't play itself",

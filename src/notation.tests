@@ -129,7 +129,8 @@ test "the standings refuse a team that plays itself, at the start of the second 
   message = "both teams have the same name, but a team can't play itself"
   expect league_refusal_of("# One\nA  B*: 1\n  A B: 0") == "3:1: {message}"
   expect league_refusal_of(each("A*: X\nA: X", "A: X\nA: X F")) == "2:1: {message}"
-  expect league_refusal_of("A*: 1\na: 0") == "accepted"
+  expect league_refusal_of(each("A*: 1\na: 0", "É*: X\né: X", "A: X\na: X F")) == "2:1: {message}"
+  expect league_refusal_of(each("A*: 1\nÄ: 0", "Weiss*: 1\nWeiß: 0")) == "accepted"
 }
 
 test "the standings refuse a game that's all X with no F, at the first team's first X" {

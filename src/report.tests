@@ -224,7 +224,7 @@ test "the standings give every message in order, and no table" {
   expect converted.refusals.map(refusal => refusal.line.number) == [1, 8, 11]
 }
 
-const league_names: List<Text> = ["Ann", "ann", "B", "F", "Sweepers", "X", "2", "Zed"]
+const league_names: List<Text> = ["Ann", "anne", "B", "F", "Sweepers", "X", "2", "Zed"]
 
 // Returns the lines of a game that the standings accept. It's short, so that ties are common.
 fn draw_game(edit rng: random.Rng, names: [Text]) -> List<Text> {
