@@ -28,3 +28,31 @@ test "names that differ in anything more have different keys" {
   )
   expect key(a) != key(b)
 }
+
+// Also checks that the names give the same answer in reverse.
+fn shown(typed: [Str]) -> List<Text> {
+  expect usual_spellings(typed) == usual_spellings(typed.reversed())
+  usual_spellings(typed).values()
+}
+
+test "each team gets the spelling that was typed most, even one with no capital" {
+  expect shown(["ANN", "bo", "Ann", "Bo", "bo", "Ann", "Cy"]) == ["Ann", "bo", "Cy"]
+  expect shown([]).is_empty()
+}
+
+test "of equally common spellings, one with a capital beats one with none" {
+  // The last four capitals come after their small letters in code point order.
+  (small, capital) =
+    each(("zed", "Zed"), ("de vries", "de Vries"), ("ÿ", "Ÿ"), ("ß", "ẞ"), ("ა", "Ა"), ("ᾀ", "ᾈ"))
+  expect shown([small, capital]) == [capital]
+}
+
+test "a small letter isn't a capital just because folding changes it" {
+  expect shown(["ςÿ", "σŸ"]) == ["σŸ"]
+}
+
+test "beyond that, the spelling that's first in code point order is shown" {
+  expect shown(["Macdonald", "MacDonald"]) == ["MacDonald"]
+  expect shown(["Ann", "aNN", "ANN", "aNN", "Ann"]) == ["Ann"]
+  expect shown(["οσ", "ος"]) == ["ος"]
+}
