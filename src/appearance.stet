@@ -1,13 +1,14 @@
 // What one game adds to the standings of each of its teams.
 import ./game { Game }
 import ./linescore { End, Points, Side }
+import ./team_name
 
 pub type LeaguePoints = Int where 0 <= it <= 2
 pub const win: LeaguePoints = 2
 pub const tie: LeaguePoints = 1
 pub const loss: LeaguePoints = 0
 
-// One team's part in one game.
+// One team's part in one game. Teams go by their keys, so no figure can depend on capitals.
 pub data Appearance {
   team: Text,
   opponent: Text,
@@ -29,7 +30,8 @@ pub fn Appearance.new(game: Game, side: Side) -> Appearance {
   spec hammers = game.hammers()
   spec played = range_list(0, hammers.size)
 
-  claim result.team == game.name(side) and result.opponent == game.name(side.opponent())
+  claim result.team == team_name.key(game.name(side))
+  claim result.opponent == team_name.key(game.name(side.opponent()))
   claim result.points_for == game.score.total(side)
   claim result.points_against == game.score.total(side.opponent())
   claim result.league_points == match game.forfeited_by {
@@ -45,8 +47,8 @@ pub fn Appearance.new(game: Game, side: Side) -> Appearance {
 
   ends = ends_for(game, side)
   Appearance {
-    team: game.name(side),
-    opponent: game.name(side.opponent()),
+    team: team_name.key(game.name(side)),
+    opponent: team_name.key(game.name(side.opponent())),
     league_points: league_points_for(game, side),
     points_for: game.score.total(side),
     points_against: game.score.total(side.opponent()),

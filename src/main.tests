@@ -316,9 +316,9 @@ test "a tie is broken again among the teams that are still level" with scenarios
 test "teams that beat each other in a circle share a rank" with scenarios {
   input = """
     北見*: 2
-    ann: 0
+    amy: 0
 
-    ann*: 3
+    amy*: 3
     Red  Rocks: 0
 
     Red Rocks*: 1
@@ -336,7 +336,7 @@ test "teams that beat each other in a circle share a rank" with scenarios {
     -----------------------------------------------------------------
        1  Zed         2  1  0  1    3   0   3       0       0       -
        2  Red Rocks   2  1  1  0    2   1   3       0       0      0%
-       2  ann         2  1  1  0    2   3   2       0       0    100%
+       2  amy         2  1  1  0    2   3   2       0       0    100%
        2  北見        2  1  1  0    2   2   1       0       1    100%
        5  Ann         2  0  1  1    1   3   0       0       0    100%
 
@@ -422,5 +422,167 @@ test "a sheet shows its names as they were typed, and Ann may play ANN" with sce
   with_tool(() => {
     expect run_command("", input: "Ann*: 1 0\nANN: 0 2\n\nann: X F\nAnn: X\n")
       == CommandResult { stdout }
+  })
+}
+
+test "a slip in capitals doesn't add a team" with scenarios {
+  input = """
+    # Week 1
+    Macdonald*: 2 0 0 1 0 3 X X
+    Patel:      0 1 0 0 1 0 X X
+
+    # Week 2
+    Tanaka*:   1 0 2 0
+    MacDonald: 0 2 0 0
+
+    # Week 3
+    MacDonald*: 0 1 1
+    Patel:      1 0 0
+
+    """
+  stdout = """
+    Rank  Team       GP  W  L  T  Pts  PF  PA  Steals  Forces  Hammer
+    -----------------------------------------------------------------
+       1  MacDonald   3  2  1  0    4  10   6       1       3     50%
+       2  Tanaka      1  1  0  0    2   3   2       0       0     50%
+       3  Patel       2  0  2  0    0   3   8       1       2      0%
+
+    """
+  with_tool(() => {
+    scenarios.write_file("league.txt", input)
+    expect run_command("--standings league.txt") == CommandResult { stdout }
+  })
+}
+
+test "capitals are ignored letter for letter, in any alphabet" with scenarios {
+  input = """
+    Müller*: 2 0
+    Muller: 0 1
+
+    MÜLLER*: 1
+    Weiß: 0
+
+    Weiss*: 3
+    Müller: 0
+
+    Орлов*: 1
+    Weiss: 0
+
+    ОРЛОВ*: 0
+    Weiß: 2
+
+    Орлов*: 0
+    Muller: 0
+
+    """
+  stdout = """
+    Rank  Team    GP  W  L  T  Pts  PF  PA  Steals  Forces  Hammer
+    --------------------------------------------------------------
+       1  Müller   3  2  1  0    4   3   4       0       1     50%
+       2  Орлов    3  1  1  1    3   1   2       0       0      0%
+       3  Weiss    2  1  1  0    2   3   1       0       1    100%
+       3  Weiß     2  1  1  0    2   2   1       1       1       -
+       5  Muller   2  0  1  1    1   1   2       0       0      0%
+
+    """
+  with_tool(() => {
+    expect run_command("--standings", input) == CommandResult { stdout }
+  })
+}
+
+test "spellings are counted once their spaces are tidied, and in forfeits too" with scenarios {
+  input = """
+    RED  ROCKS: X
+    Ann: X F
+
+    Ann*: 4
+    Cy: 0
+
+    Ann*: 2
+    Di: 0
+
+    Red Rocks*: 1
+    Cy: 0
+
+    Di*: 1
+    Red   Rocks: 0
+
+    """
+  stdout = """
+    Rank  Team       GP  W  L  T  Pts  PF  PA  Steals  Forces  Hammer
+    -----------------------------------------------------------------
+       1  Red Rocks   3  2  1  0    4   1   1       0       1      0%
+       2  Ann         3  2  1  0    4   6   0       0       0    100%
+       3  Di          2  1  1  0    2   1   2       0       0      0%
+       4  Cy          2  0  2  0    0   0   5       0       1       -
+
+    """
+  with_tool(() => {
+    expect run_command("--standings", input) == CommandResult { stdout }
+  })
+}
+
+test "teams that share a rank are listed by the names shown" with scenarios {
+  input = """
+    De Vries*: 1
+    zed: 0
+
+    Zed*: 1
+    de Vries: 0
+
+    de Vries*: 0
+    bo: 0
+
+    bo*: 0
+    Al: 0
+
+    Al*: 1
+    Ed: 0
+
+    """
+  stdout = """
+    Rank  Team      GP  W  L  T  Pts  PF  PA  Steals  Forces  Hammer
+    ----------------------------------------------------------------
+       1  Al         2  1  0  1    3   1   0       0       0      0%
+       1  de Vries   3  1  1  1    3   1   1       0       1      0%
+       3  Zed        2  1  1  0    2   1   1       0       1      0%
+       3  bo         2  0  0  2    2   0   0       0       0       -
+       5  Ed         1  0  1  0    0   0   1       0       1       -
+
+    """
+  with_tool(() => {
+    expect run_command("--standings", input) == CommandResult { stdout }
+  })
+}
+
+test "a capital settles which of two equally common spellings is shown" with scenarios {
+  input = """
+    北見*: 2
+    ann: 0
+
+    ann*: 3
+    Red  Rocks: 0
+
+    Red Rocks*: 1
+    北見: 0
+
+    Ann*: 3 0 X F
+    Zed:  0 0 X
+
+    Zed*: 0 0
+    Ann:  0 0
+
+    """
+  stdout = """
+    Rank  Team       GP  W  L  T  Pts  PF  PA  Steals  Forces  Hammer
+    -----------------------------------------------------------------
+       1  Zed         2  1  0  1    3   0   3       0       0       -
+       2  Ann         4  1  2  1    3   6   2       0       0    100%
+       3  Red Rocks   2  1  1  0    2   1   3       0       0      0%
+       4  北見        2  1  1  0    2   2   1       0       1    100%
+
+    """
+  with_tool(() => {
+    expect run_command("--standings", input) == CommandResult { stdout }
   })
 }

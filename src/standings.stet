@@ -2,13 +2,15 @@
 import ./appearance { Appearance }
 import ./game { Game }
 import ./ranking { Meeting }
+import ./team_name
 
 part proofs/standings
 
 // There's no limit on games or ends, so the sums over both are kept in a type that can't overflow.
 pub data Row {
   rank: Int,
-  team: Text,
+  team: Text,  // This is the key that all of its spellings share.
+  name: Text,  // This is the spelling to show.
   games: Size,
   wins: Size,
   losses: Size,
@@ -80,7 +82,7 @@ pub fn rows(games: [Game]) -> List<Row> {
   claim is_table_of(result, appearances_in(games))
   claim ranks_follow_points(result)
   claim every i in 1..result.size {
-    (result[i - 1].rank, result[i - 1].team) <= (result[i].rank, result[i].team)
+    (result[i - 1].rank, result[i - 1].name) <= (result[i].rank, result[i].name)
   }
 
   // Every win is somebody's loss, and every point was scored against somebody.
@@ -90,10 +92,20 @@ pub fn rows(games: [Game]) -> List<Row> {
 
   // Sorting first means that nothing after it can depend on the order that things were typed in.
   appearances = appearances_in(games).sorted()
-  listed = team_rows(appearances).sorted_by(row => (row.rank, row.team[..]))
-  proof table_ignores_order(team_rows(appearances), appearances, listed, appearances_in(games))
+  names = team_name.usual_spellings(names_in(games))
+  listed = team_rows(appearances, names).sorted_by(row => (row.rank, row.name[..]))
+  proof table_ignores_order(
+    team_rows(appearances, names),
+    appearances,
+    listed,
+    appearances_in(games),
+  )
   proof columns_add_up(listed, appearances_in(games))
   listed
+}
+
+fn names_in(games: [Game]) -> List<Str> {
+  games.map(game => game.name(:top)) + games.map(game => game.name(:bottom))
 }
 
 fn appearances_in(games: [Game]) -> List<Appearance> {
@@ -130,7 +142,7 @@ proof fn opposites_balance(tops: [Appearance], bottoms: [Appearance]) {
   claim both.count(each => each.league_points == 2) == both.count(each => each.league_points == 0)
 }
 
-fn team_rows(appearances: [Appearance]) -> List<Row> {
+fn team_rows(appearances: [Appearance], names: Map<Text, Text>) -> List<Row> {
   proved require has_every_opponent(appearances)
   claim is_table_of(result, appearances)
   claim ranks_follow_points(result)
@@ -146,7 +158,10 @@ fn team_rows(appearances: [Appearance]) -> List<Row> {
   }
 
   ranks = ranking.ranks(teams.map(team => meetings(team.value, positions)))
-  List.filled_by(teams.size, i => add_up(ranks[i], teams[i].key, teams[i].value))
+  List.filled_by(
+    teams.size,
+    i => add_up(ranks[i], teams[i].key, names[teams[i].key], teams[i].value),
+  )
 }
 
 fn meetings(played: [Appearance], positions: Map<Text, Int>) -> List<Meeting> {
@@ -161,8 +176,8 @@ fn meetings(played: [Appearance], positions: Map<Text, Int>) -> List<Meeting> {
   played.map(each => Meeting { opponent: positions[each.opponent], points: each.league_points })
 }
 
-fn add_up(rank: Int, team: Str, played: [Appearance]) -> Row {
-  claim result.rank == rank and result.team == team
+fn add_up(rank: Int, team: Str, name: Str, played: [Appearance]) -> Row {
+  claim result.rank == rank and result.team == team and result.name == name
   claim result.league_points == played.sum(each => each.league_points)
   claim is_sum_of(result, played)
 
@@ -170,6 +185,7 @@ fn add_up(rank: Int, team: Str, played: [Appearance]) -> Row {
   Row {
     rank,
     team,
+    name,
     games: played.size,
     wins: played.count(each => each.league_points == appearance.win),
     losses: played.count(each => each.league_points == appearance.loss),

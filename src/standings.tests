@@ -5,12 +5,13 @@ fn rows_of(text: Str) -> List<Row> {
   rows(source.paragraphs(text).map(lines => notation.read_game(lines)))
 }
 
-fn order_of(text: Str) -> List<Text> { rows_of(text).map(row => "{row.rank} {row.team}") }
+fn order_of(text: Str) -> List<Text> { rows_of(text).map(row => "{row.rank} {row.name}") }
 
 test "a team's games are added up, whichever line it's on" {
   expect rows_of("A*: 210\nB: 001\n\nB*: 10\nA: 01\n\nA: X F\nC: X")[0] == Row {
     rank: 1,
-    team: "A",
+    team: "a",
+    name: "A",
     games: 3,
     wins: 1,
     losses: 1,
@@ -28,10 +29,16 @@ test "two games that are just alike both count" {
   expect rows_of("A*: 1\nB: 0\n\nA*: 1\nB: 0").map(row => row.games) == [2, 2]
 }
 
-test "names are one team only if they're identical once their spaces are tidied" {
-  expect order_of("A  B*: 1\na b: 0\n\n A\u{a0}B *: 1\nAB: 0") == ["1 A B", "2 AB", "2 a b"]
+test "names are one team only if they differ just in capitals once their spaces are tidied" {
+  expect order_of("A  B*: 1\nAB: 0\n\n A\u{a0}B *: 1\nAB: 0\n\na b*: 1\nab: 0") == ["1 A B", "2 AB"]
   expect order_of("\u{7}*: 0\n\u{1}: 0\n\né*: 0\ne\u{301}: 0")
     == ["1 \u{1}", "1 \u{7}", "1 e\u{301}", "1 é"]
+}
+
+test "a game breaks a tie however its teams were spelled" {
+  // Al and Bo have 2 points each, and Bo won the game between them.
+  expect order_of("bo*: 1\nAL: 0\n\nAl*: 1\nEd: 0\n\nAl*: 0\nFay: 1\n\nFay*: 1\nBo: 0")
+    == ["1 Fay", "2 Bo", "3 Al", "4 Ed"]
 }
 
 test "teams that share a rank are listed in code point order" {

@@ -24,7 +24,7 @@ fn cells(row: Row) -> List<Text> {
 
   [
     "{row.rank}",
-    sheet.name_label(row.team),
+    sheet.name_label(row.name),
     "{row.games}",
     "{row.wins}",
     "{row.losses}",

@@ -1,6 +1,7 @@
 const sweepers = Row {
   rank: 1,
-  team: "Sweepers",
+  team: "sweepers",
+  name: "Sweepers",
   games: 9,
   wins: 4,
   losses: 3,
@@ -17,7 +18,7 @@ test "each column is as wide as its widest entry or heading" {
   wide = Row {
     ..sweepers,
     rank: 10_000,
-    team: "北見",
+    name: "北見",
     wins: 12,
     points_against: 345,
     hammer_percent: none,
@@ -32,12 +33,12 @@ test "each column is as wide as its widest entry or heading" {
 }
 
 test "a name is shown as on a sheet" {
-  expect render([Row { ..sweepers, team: "\u{1b}[2J" }]).contains("   1  \u{fffd}[2J   9  4")
-  expect render([Row { ..sweepers, team: "קטר" }]).contains("   1  \u{200e}קטר\u{200e}    9  4")
+  expect render([Row { ..sweepers, name: "\u{1b}[2J" }]).contains("   1  \u{fffd}[2J   9  4")
+  expect render([Row { ..sweepers, name: "קטר" }]).contains("   1  \u{200e}קטר\u{200e}    9  4")
 }
 
 fn check_lined_up(names: [Text]) {
-  lines = render(names.map(team => Row { ..sweepers, team })).lines()
+  lines = render(names.map(name => Row { ..sweepers, name })).lines()
   expect lines.size == names.size + 2
   expect lines.all(line => unicode.display_width(line) == lines[0].size)
 }
