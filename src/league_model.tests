@@ -1,8 +1,9 @@
 // A plain model of the standings. It works from the printed sheets, as the volunteer did by hand,
 // and calls none of the real code. It knows only untitled games, and names that are one ASCII word.
 
-// A team's row on a sheet. A cell is such as "2*", "0" or "X".
-data SheetRow { name: Text, cells: List<Text>, total: Int, has_forfeited: Bool }
+// A team's row on a sheet, where `team` is its name all in capitals.
+// A cell is such as "2*", "0" or "X".
+data SheetRow { team: Text, name: Text, cells: List<Text>, total: Int, has_forfeited: Bool }
 
 data Played { us: SheetRow, them: SheetRow }
 
@@ -10,6 +11,7 @@ fn read_row(sheet: Str, line: Int) -> SheetRow {
   parts = sheet.lines()[line].split('|').list()
   name = parts[0].trim()
   SheetRow {
+    team: name.upper_ascii(),
     name,
     cells: parts[1].words().map(cell => copy cell),
     total: parts[2].trim().to_int() else panic("a row ends with its total"),
@@ -24,7 +26,7 @@ fn Played.points(self) -> Int {
 }
 
 fn points_among(all: [Played], team: Str, group: [Text]) -> Int {
-  all.filter(game => game.us.name == team and group.has(game.them.name)).sum(game => game.points())
+  all.filter(game => game.us.team == team and group.has(game.them.team)).sum(game => game.points())
 }
 
 // Follows one team into ever smaller groups, where the real code ranks all of the teams in rounds.
@@ -33,6 +35,14 @@ fn count_ahead(all: [Played], team: Str, group: [Text]) -> Int {
   level = group.filter(other => points_among(all, other, group) == own)
   if level.size == group.size { return 0 }
   group.count(other => points_among(all, other, group) > own) + count_ahead(all, team, level)
+}
+
+// Narrows down the spellings a rule at a time, where the real code keeps the best so far.
+fn spelling(all: [Played], team: Str) -> Text {
+  typed = all.filter(game => game.us.team == team).map(game => copy game.us.name)
+  most = typed.map(name => typed.count(other => other == name)).max()
+  commonest = typed.filter(name => typed.count(other => other == name) == most).sorted()
+  commonest.first_where(name => name != name.lower_ascii()) else commonest[0]
 }
 
 // Tries each percent in turn, where the real code divides.
@@ -77,15 +87,16 @@ pub fn table_from(sheets: [Text]) -> Text {
   for sheet in sheets {
     for (us, them) in [(2, 3), (3, 2)] {
       all.push(Played { us: read_row(sheet, us), them: read_row(sheet, them) })
-      teams.push_unique(read_row(sheet, us).name)
+      teams.push_unique(read_row(sheet, us).team)
     }
   }
 
   var rows: List<List<Text>> = [
     "Rank Team GP W L T Pts PF PA Steals Forces Hammer".words().map(word => copy word),
   ]
-  for (rank, team) in teams.map(name => (1 + count_ahead(all, name, teams), copy name)).sorted() {
-    rows.push(["{rank}", team] + figures(all.filter(game => game.us.name == team)))
+  listed = teams.map(team => (1 + count_ahead(all, team, teams), spelling(all, team), copy team))
+  for (rank, name, team) in listed.sorted() {
+    rows.push(["{rank}", name] + figures(all.filter(game => game.us.team == team)))
   }
 
   lay_out(rows)

@@ -226,13 +226,25 @@ test "the standings give every message in order, and no table" {
 
 const league_names: List<Text> = ["Ann", "anne", "B", "F", "Sweepers", "X", "2", "Zed"]
 
+// Often leaves the name alone, and otherwise changes all of its letters or just one.
+fn draw_spelling(edit rng: random.Rng, name: Str) -> Text {
+  at = rng.below(name.size)
+  match rng.below(6) {
+    0 => name.upper_ascii()
+    1 => name.lower_ascii()
+    2 => name[..at] + name[at..at + 1].upper_ascii() + name[at + 1..]
+    else => name
+  }
+}
+
 // Returns the lines of a game that the standings accept. It's short, so that ties are common.
 fn draw_game(edit rng: random.Rng, names: [Text]) -> List<Text> {
   first = rng.below(names.size)
   second = (first + 1 + rng.below(names.size - 1)) % names.size
   played = rng.below(6)
   star = if played == 0 and rng.below(2) == 0 { "" } else { "*" }
-  var lines: List<Text> = ["{names[first]}{star}:", "{names[second]}:"]
+  (top, bottom) = (draw_spelling(edit rng, names[first]), draw_spelling(edit rng, names[second]))
+  var lines: List<Text> = ["{top}{star}:", "{bottom}:"]
   for _ in 0..played {
     scorer = rng.below(2)
     lines[scorer].add([" 0", " 1", " 1", " 2", " 3", " 8"][rng.below(6)])

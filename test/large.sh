@@ -46,3 +46,16 @@ test "$(grep -c '^50001  L' out)" = 50000
 awk 'BEGIN { for (i = 1; i < 2000; i++) print i "*: 2\n" i + 1 ": 0\n" }' > ladder
 "$PROGRAM" --standings ladder > out
 test "$(awk '$1 == NR - 2 && $2 == $1 { in_order++ } END { print in_order }' out)" = 2000
+
+# One team is spelled in 65,536 ways, and only one of those is typed twice.
+awk 'BEGIN {
+  for (i = 0; i < 65536; i++) {
+    for (bit = 0; bit < 16; bit++) printf "%s", (int(i / 2 ^ bit) % 2 ? "Ü" : "ü")
+    print "*: 2\nB: 0\n"
+  }
+  print "Üüüüüüüüüüüüüüüü*: 2\nb: 0"
+}' > spellings
+"$PROGRAM" --standings spellings > out
+test "$(wc -l < out)" -eq 4
+grep -q '^   1  Üüüüüüüüüüüüüüüü  65537  65537  ' out
+grep -q '^   2  B  *65537      0  65537  ' out
