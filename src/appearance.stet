@@ -1,4 +1,5 @@
 // What one game adds to the standings of each of its teams.
+import unicode
 import ./game { Game }
 import ./linescore { End, Points, Side }
 import ./team_name
@@ -110,4 +111,19 @@ proof fn hammer_is_swapped(a: Game, b: Game, index: Int) {
   claim a.hammers()[index] != b.hammers()[index]
 
   if index > 0 { hammer_is_swapped(a, b, index - 1) }
+}
+
+// Whether two games are the same but for the capitals in their names.
+pub spec fn is_recased(a: Game, b: Game) -> Bool {
+  unicode.equals_no_case(a.top_name, b.top_name)
+    and unicode.equals_no_case(a.bottom_name, b.bottom_name)
+    and (a.first_hammer, a.score, a.forfeited_by) == (b.first_hammer, b.score, b.forfeited_by)
+}
+
+pub proof fn capitals_are_ignored(a: Game, b: Game, side: Side) {
+  require is_recased(a, b)
+  claim Appearance.new(a, side) == Appearance.new(b, side)
+
+  prove a.hammers() == b.hammers()
+  prove ends_for(a, side) == ends_for(b, side)
 }

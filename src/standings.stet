@@ -80,6 +80,7 @@ spec fn has_every_opponent(appearances: [Appearance]) -> Bool {
 
 pub fn rows(games: [Game]) -> List<Row> {
   claim is_table_of(result, appearances_in(games))
+  claim every row in result { team_name.is_usual(row.name, row.team, names_in(games)) }
   claim ranks_follow_points(result)
   claim every i in 1..result.size {
     (result[i - 1].rank, result[i - 1].name) <= (result[i].rank, result[i].name)
@@ -93,6 +94,7 @@ pub fn rows(games: [Game]) -> List<Row> {
   // Sorting first means that nothing after it can depend on the order that things were typed in.
   appearances = appearances_in(games).sorted()
   names = team_name.usual_spellings(names_in(games))
+  proof every_team_has_a_name(games)
   listed = team_rows(appearances, names).sorted_by(row => (row.rank, row.name[..]))
   proof table_ignores_order(
     team_rows(appearances, names),
@@ -105,6 +107,8 @@ pub fn rows(games: [Game]) -> List<Row> {
 }
 
 fn names_in(games: [Game]) -> List<Str> {
+  claim result == games.map(game => game.name(:top)) + games.map(game => game.name(:bottom))
+
   games.map(game => game.name(:top)) + games.map(game => game.name(:bottom))
 }
 
@@ -113,6 +117,11 @@ fn appearances_in(games: [Game]) -> List<Appearance> {
   claim result
     == games.map(game => Appearance.new(game, :top))
       + games.map(game => Appearance.new(game, :bottom))
+
+  // Folding a name could run out of memory, so the lemmas need to be told that it didn't.
+  claim every game in games {
+    Appearance.new(game, :top) returns _ and Appearance.new(game, :bottom) returns _
+  }
 
   claim has_every_opponent(result)
   claim result.sum(each => each.points_for) == result.sum(each => each.points_against)
@@ -144,7 +153,9 @@ proof fn opposites_balance(tops: [Appearance], bottoms: [Appearance]) {
 
 fn team_rows(appearances: [Appearance], names: Map<Text, Text>) -> List<Row> {
   proved require has_every_opponent(appearances)
+  proved require every each in appearances { names.has(each.team) }
   claim is_table_of(result, appearances)
+  claim every row in result { names.get(row.team) == row.name }
   claim ranks_follow_points(result)
 
   teams = appearances.group_by(each => each.team).entry_list()
@@ -217,7 +228,9 @@ pub proof fn order_of_games_is_ignored(a: [Game], b: [Game]) {
 
   permutation_map(a, b, game => Appearance.new(game, :top))
   permutation_map(a, b, game => Appearance.new(game, :bottom))
-  sort_alike(appearances_in(a), appearances_in(b))
+  permutation_map(a, b, game => game.name(:top))
+  permutation_map(a, b, game => game.name(:bottom))
+  rows_alike(a, b)
 }
 
 // It's also the same if any of the games have their two teams the other way round.
@@ -230,12 +243,58 @@ pub proof fn order_of_teams_is_ignored(a: [Game], b: [Game]) {
   spec a_bottoms = a.map(game => Appearance.new(game, :bottom))
   spec b_tops = b.map(game => Appearance.new(game, :top))
   spec b_bottoms = b.map(game => Appearance.new(game, :bottom))
+  prove appearances_in(a) == a_tops + a_bottoms and appearances_in(b) == b_tops + b_bottoms
   prove every i in 0..a.size {
     if a[i] != b[i] { a_tops[i] == b_bottoms[i] and a_bottoms[i] == b_tops[i] }
   } by {
     appearance.side_is_ignored(a[i], b[i], :top)
+    appearance.side_is_ignored(a[i], b[i], :bottom)
   }
 
   swaps_keep_items(a_tops, a_bottoms, b_tops, b_bottoms)
-  sort_alike(appearances_in(a), appearances_in(b))
+  swaps_keep_items(
+    a.map(game => game.name(:top)),
+    a.map(game => game.name(:bottom)),
+    b.map(game => game.name(:top)),
+    b.map(game => game.name(:bottom)),
+  )
+  rows_alike(a, b)
+}
+
+spec fn is_same_but_for_name(a: Row, b: Row) -> Bool { a == Row { ..b, name: a.name } }
+
+// However many slips in capitals there are, each team keeps its figures and its rank.
+pub proof fn capitals_are_ignored(a: [Game], b: [Game]) {
+  require a.size == b.size, every i in 0..a.size { appearance.is_recased(a[i], b[i]) }
+  claim rows(a).size == rows(b).size and every row in rows(a) {
+    any other in rows(b) { is_same_but_for_name(row, other) }
+  }
+
+  spec a_tops = a.map(game => Appearance.new(game, :top))
+  spec a_bottoms = a.map(game => Appearance.new(game, :bottom))
+  spec b_tops = b.map(game => Appearance.new(game, :top))
+  spec b_bottoms = b.map(game => Appearance.new(game, :bottom))
+  prove appearances_in(a) == a_tops + a_bottoms and appearances_in(b) == b_tops + b_bottoms
+  prove every i in 0..a.size { a_tops[i] == b_tops[i] and a_bottoms[i] == b_bottoms[i] } by {
+    appearance.capitals_are_ignored(a[i], b[i], :top)
+    appearance.capitals_are_ignored(a[i], b[i], :bottom)
+  }
+
+  prove a_tops == b_tops and a_bottoms == b_bottoms
+  prove appearances_in(a) == appearances_in(b)
+
+  every_team_has_a_name(a)
+  every_team_has_a_name(b)
+  spec appearances = appearances_in(a).sorted()
+  spec a_names = team_name.usual_spellings(names_in(a))
+  spec b_names = team_name.usual_spellings(names_in(b))
+  names_are_only_labels(appearances, a_names, b_names)
+  prove is_permutation(rows(a), team_rows(appearances, a_names))
+  prove is_permutation(rows(b), team_rows(appearances, b_names))
+  reordered_rows_match(
+    team_rows(appearances, a_names),
+    team_rows(appearances, b_names),
+    rows(a),
+    rows(b),
+  )
 }

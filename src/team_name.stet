@@ -4,11 +4,37 @@ import unicode
 // Two tidied names are one team exactly when they have the same key.
 pub fn key(name: Str) -> Text { unicode.fold_simple(name) }
 
+pub proof fn key_ignores_just_capitals(a: Str, b: Str) {
+  claim (key(a) == key(b)) == unicode.equals_no_case(a, b)
+}
+
+spec fn beats(a: Str, b: Str, typed: [Str]) -> Bool {
+  if typed.count_of(a) != typed.count_of(b) { return typed.count_of(a) > typed.count_of(b) }
+  if has_capital(a) != has_capital(b) { return has_capital(a) }
+  a < b
+}
+
+// Whether a name was really typed for a team, and beats each of that team's other spellings.
+pub spec fn is_usual(name: Str, team: Str, typed: [Str]) -> Bool {
+  typed.has(name) and key(name) == team and every other in typed {
+    if key(other) == team and other != name { beats(name, other, typed) }
+  }
+}
+
 // Chooses the spelling to show for each key. `typed` has a name once for each of its games.
 pub fn usual_spellings(typed: [Str]) -> Map<Text, Text> {
-  var counts = Map<Text, Int>(), chosen = Map<Text, Text>()
-  for name in typed { counts.increment(name) }
+  claim every name in typed { result.has(key(name)) }
+  claim every team, name in result { is_usual(name, team, typed) }
+
+  counts = count_each(typed)
+  var chosen = Map<Text, Text>()
   for name, _ in counts {
+    invariant every team, best in chosen { counts.has(best) and key(best) == team }
+    invariant every other, _ in counts {
+      _rest.has(other)
+        or (chosen.get(key(other)) is some(best) and (best == other or beats(best, other, typed)))
+    }
+
     edit best = chosen.get_or_insert(key(name), name)
     if preference(name, counts) < preference(best, counts) { best = name }
   }
@@ -16,12 +42,38 @@ pub fn usual_spellings(typed: [Str]) -> Map<Text, Text> {
   chosen
 }
 
+fn count_each(typed: [Str]) -> Map<Text, Int> {
+  claim every name in typed { result.has(name) }
+  claim every name, count in result { typed.has(name) and count == typed.count_of(name) }
+
+  var counts = Map<Text, Int>()
+  for at, name in typed {
+    invariant every other: Text { (counts.get(other) else 0) == typed[..at].count_of(other) }
+    invariant every other: Text { counts.has(other) == typed[..at].has(other) }
+
+    counts.increment(name)
+  }
+
+  counts
+}
+
 // The least is shown. The name itself settles a tie, so that the order of the games can't.
 fn preference(name: Str, counts: Map<Text, Int>) -> (Int, Bool, Str) {
+  proved require counts.get(name) is some(count) and count >= 0
+
   (-counts[name], not has_capital(name), name)
 }
 
 // A title-case letter, such as ǅ, begins with a capital but isn't upper case.
 fn has_capital(name: Str) -> Bool {
   name.chars.any(c => unicode.is_upper(c) or unicode.category(c) is :titlecase_letter)
+}
+
+// A team's spelling doesn't depend on the order that the names were typed in.
+pub proof fn order_is_ignored(a: [Str], b: [Str], team: Str, from_a: Str, from_b: Str) {
+  require is_permutation(a, b), is_usual(from_a, team, a), is_usual(from_b, team, b)
+  claim from_a == from_b
+
+  permutation_count_of(a, b, from_a)
+  permutation_count_of(a, b, from_b)
 }
