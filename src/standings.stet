@@ -228,8 +228,6 @@ pub proof fn order_of_games_is_ignored(a: [Game], b: [Game]) {
 
   permutation_map(a, b, game => Appearance.new(game, :top))
   permutation_map(a, b, game => Appearance.new(game, :bottom))
-  permutation_map(a, b, game => game.name(:top))
-  permutation_map(a, b, game => game.name(:bottom))
   rows_alike(a, b)
 }
 

@@ -73,7 +73,4 @@ fn has_capital(name: Str) -> Bool {
 pub proof fn order_is_ignored(a: [Str], b: [Str], team: Str, from_a: Str, from_b: Str) {
   require is_permutation(a, b), is_usual(from_a, team, a), is_usual(from_b, team, b)
   claim from_a == from_b
-
-  permutation_count_of(a, b, from_a)
-  permutation_count_of(a, b, from_b)
 }

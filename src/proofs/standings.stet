@@ -138,11 +138,4 @@ proof fn reordered_rows_match(a: [Row], b: [Row], a_listed: [Row], b_listed: [Ro
   claim every row in a_listed {
     any other in b_listed { is_same_but_for_name(row, other) }
   }
-
-  prove every row in b { b_listed.has(row) }
-  prove every row in a {
-    any other in b_listed { is_same_but_for_name(row, other) }
-  }
-
-  prove every row in a_listed { a.has(row) }
 }
