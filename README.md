@@ -55,8 +55,12 @@ sheets:
        3  Ann         1  0  1  0    0   3   4       1       1    100%
        3  Red Rocks   1  0  1  0    0   3   7       0       0     33%
 
-Names are shown as on a sheet. Two names are one team when they're identical once their spaces are
-tidied, so capitals matter.
+Two names are one team when, once their spaces are tidied, they differ only in capitals. That goes
+letter for letter, in any alphabet, as in Unicode's simple case folding. So `MÜLLER` is `Müller`,
+but `Muller` is another team, and `Weiss` isn't `Weiß`.
+- **Team** is the spelling that was typed in the most games, shown as on a sheet. If several are
+  equally common, one that has a capital beats one that has none. Beyond that it's the first in
+  Unicode code point order, so that the order of the games never matters.
 - **GP, W, L and T** count games, wins, losses and ties. The higher total wins, and equal totals
   tie. But a team that forfeits loses and its opponent wins, whatever the totals. The ends that were
   played still count in the other figures.
@@ -69,13 +73,13 @@ tidied, so capitals matter.
 
 Most Pts comes first. Teams level on Pts are ordered by the Pts won in games among just those teams.
 Any smaller group that's still level is ordered the same way among just its own teams, and so on.
-Teams that this can't separate share a rank, as in 1, 2, 2, 4, and are listed by name, in Unicode
-code point order.
+Teams that this can't separate share a rank, as in 1, 2, 2, 4, and are listed by the names shown,
+in code point order.
 
-With `--standings`, two more kinds of otherwise good game are refused: one whose teams have the same
-name, at column 1 of the second team's line, and one that's all X with no F, at the first team's
-first X. A table that lacks a game would mislead, so if any game is refused, you get every message
-and no table.
+With `--standings`, two more kinds of otherwise good game are refused: one that has the same team
+twice, such as `Ann` and `ANN`, at column 1 of the second team's line, and one that's all X with no
+F, at the first team's first X. A table that lacks a game would mislead, so if any game is refused,
+you get every message and no table.
 
 ## Mistakes
 A game with a mistake gets a message on standard error in place of its sheet, and the other games
@@ -122,6 +126,10 @@ With `--standings`, the exit codes follow the same rules, and these are proved o
   when there were games and none was refused.
 - **Counting.** Each team has one row, which counts each of its games once. Over all teams, W equals
   L and PF equals PA.
+- **Capitals.** Two tidied names are one team exactly when they differ only in capitals. Changing
+  the capitals in any names changes no team's figures or rank.
+- **The name** in a row was really typed for that team, and beats its other spellings by the rule
+  above. Telling whether a spelling has a capital is only tested.
 - **The figures,** and the rounding of Hammer, follow the rules above, from the same scores, hammers
   and forfeits that the sheets show.
 - **The order.** More Pts always means a better rank, and the rows are listed by rank and then name.
@@ -130,8 +138,9 @@ With `--standings`, the exit codes follow the same rules, and these are proved o
 It's also proved that input that can't be opened or read gives the exit code 2.
 
 The proofs take the libraries' word for which characters are spaces, how text is trimmed and split
-into words, and how it's made safe to print. The rest is only tested:
-- That a name or a title is shown in full and tidied, which also decides when two names are one
+into words, which letters differ only in case, and how text is made safe to print. The rest is only
+tested:
+- That a name or a title is shown in full and tidied, which also helps decide when two names are one
   team, and that the names are padded so that the first `|` lines up.
 - The marks that stop a right-to-left name from reversing the scores after it.
 - The rule under a sheet's heading, and its key.
@@ -149,5 +158,5 @@ try every game of up to three ends made of 0, 2, 9 and X, longer games at random
 ends, and whole files with titles, awkward names and mistakes. They also try names and titles at
 random, and damaged and very large input.
 
-The standings of random leagues are compared with src/league_model.tests, which counts them from the
-printed sheets.
+The standings of random leagues, with slips in capitals, are compared with src/league_model.tests,
+which counts them from the printed sheets.
