@@ -22,7 +22,7 @@
 9. Every figure in a table agrees with the scores, hammers and forfeits on the same games' sheets.
 10. The table is the same whatever order the games, or a game's two teams, were typed in.
 11. A slip in capitals never changes a team's figures or its rank.
-12. Names that differ in anything more than capitals and tidied spaces are never counted as one team.
+12. Names that differ in more than capitals and tidied spaces are never counted as one team.
 13. Each name in a table is one that was really typed for that team, shown as on a sheet.
 
 ## Other rules that a user would notice
