@@ -94,7 +94,7 @@ command line is wrong or the input can't be read. It's 3 if the output couldn't 
 if its reader left early, as `| head` does. The messages are printed even then.
 
 ## What's proved, and what's only tested
-Once the input has been read, these are proved for any bytes, through to what is printed:
+These are proved for any input, apart from the jobs that are listed below as only tested:
 - **Finding the games.** Every line that isn't blank is kept, once, in order and with its own line
   number. The games are split at blank lines and nowhere else.
 - **Reading a game.** The hammer begins with the team whose line has the `*`, with or without a
@@ -111,43 +111,46 @@ Once the input has been read, these are proved for any bytes, through to what is
   with the opponent of whoever scored last, however many blanks came since.
 - **The sheet.** A played end shows the team's points, and a star exactly when it held the hammer.
   An unplayed end shows an X and no star. Each total is the sum of its row. The heading numbers the
-  ends from 1, and from the first `|` on, each score stands under its own end's number and each
-  total under "Total". A last line names the team that forfeited, if one did.
+  ends from 1. If the names are padded to one width, each score stands under its own end's number
+  and each total under "Total". A last line names the team that forfeited, if one did.
 - **The output.** Each game gets its own sheet or its own message, unless you ask for standings.
-  Each message is sent once, in order and after the sheets, whatever happens to those. If writing
-  the sheets fails, the exit code is 3 or 141. Otherwise standard output is just the sheets in the
-  order that they were typed, and the exit code is 0 if there were games and none was refused, or
-  else 1.
+  Unless writing fails, standard output is just the sheets, in the order that they were typed. Each
+  message is sent once, in order and after the sheets, even if those couldn't be written.
+- **The exit code** is 2 if the input can't be opened or read, and 3 or 141 if writing the sheets
+  fails. Otherwise it's 0 if there were games and none was refused, or else 1.
 - **No panics.** Neither the tool nor a library that it calls can panic, unless memory runs out.
 
-With `--standings`, the exit codes follow the same rules, and these are proved of the table's rows:
-- **Refusing.** Games are read or refused just as for their sheets, apart from the two more kinds,
-  which are refused at their spots. Every refused game gets its message, and there's a table exactly
-  when there were games and none was refused.
+With `--standings`, the exit codes follow the same rules. These are proved of the table's rows,
+before they're turned into text:
+- **Refusing.** Games are read or refused just as for their sheets. A game that has the same team
+  twice, or is all X with no F, is also refused, at the spot given above. Every refused game gets
+  its message, and there's a table exactly when there were games and none was refused.
 - **Counting.** Each team has one row, which counts each of its games once. Over all teams, W equals
   L and PF equals PA.
 - **Capitals.** Two tidied names are one team exactly when they differ only in capitals. Changing
   the capitals in any names changes no team's figures or rank.
-- **The name** in a row was really typed for that team, and beats its other spellings by the rule
-  above. Telling whether a spelling has a capital is only tested.
+- **The name** in a row is one of the spellings that were read for that team, and beats the others
+  by the rule above. Telling whether a spelling has a capital is only tested.
 - **The figures,** and the rounding of Hammer, follow the rules above, from the same scores, hammers
   and forfeits that the sheets show.
 - **The order.** More Pts always means a better rank, and the rows are listed by rank and then name.
   They're the same whatever order the games, or any game's two teams, are in.
 
-It's also proved that input that can't be opened or read gives the exit code 2.
-
 The proofs take the libraries' word for which characters are spaces, how text is trimmed and split
 into words, which letters differ only in case, and how text is made safe to print. The rest is only
 tested:
-- That a name or a title is shown in full and tidied, which also helps decide when two names are one
-  team, and that the names are padded so that the first `|` lines up.
-- The marks that stop a right-to-left name from reversing the scores after it.
-- The rule under a sheet's heading, and its key.
-- How the standings' rows are laid out as text, and the order of the messages with `--standings`.
-- The ranks of teams that are level on Pts. One round of breaking ties is proved to follow the rule,
-  and so is that another would change nothing at the end. Looking up each opponent for it, and going
-  from round to round, are only tested.
+- Reading a name or a title in full from its line, and tidying its spaces. Every rule above about
+  names or teams starts from the names as they were read.
+- Showing a name in full, and padding the names to one width.
+- The marks that stop a right-to-left name from reversing the scores after it. They can put the
+  name's own words in the wrong order, if it has a digit or a colon (see REVIEWS.md).
+- The line of dashes under a sheet's heading, and the key below its scores.
+- Printing the standings: that every row is shown, in order, with each figure under its own heading.
+- The order of the messages with `--standings`.
+- The numbers in the Rank column, such as 1, 2, 2, 4, and the order of teams that are level on Pts.
+  One round of breaking ties is proved to follow the rule, and the rounds don't stop while another
+  would separate more teams. Finding each team's opponents, going from round to round and giving
+  each row its final rank are only tested.
 - A message's wording, which one is given when a game has several typing mistakes or an end has
   several faults, and how its spot is written as a line, a column and a caret.
 - The choice of a file or standard input, the exit code for a wrong command line, and the choice
