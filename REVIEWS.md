@@ -1,5 +1,43 @@
 # Reviews
 
+## 2027-01-06, a second review, at 61a975b
+I looked where the review below didn't, and found no new bug. The code hasn't changed since then, so
+its bug and its questions are still open.
+
+### For the owner to decide
+These follow the rules as written, but each gives a misleading table or sheet, with exit code 0 and
+no message.
+- **A right-to-left name that's copied from the program's own output becomes a second team.** A
+  sheet or a table prints `חיפה` between two invisible marks (U+200E). Paste that into next week's
+  game, and the table has two rows: `חיפה`, and the same name between two `�`. Any name that's
+  pasted with a direction mark splits in the same way. Should those marks be ignored in a name?
+- **A doubled colon splits a team.** `Ann:: 1 0` over `Bob*: 0 0` is a game for a team named `Ann:`,
+  which gets its own row beside `Ann`. The same slip on the line with the `*` is refused.
+- **A title that lacks its `#` can be read as a team,** if it ends in a time and the game also lacks
+  a team's line. `Draw 19:30` over `Ann*: 0 1` is a 3-1 win for `Draw 19`.
+- **A file that's cut short just before an F can change the winner.** `Bob: 0 1` over `Cy*: 2 0 F`
+  is Bob's win, and without the F it's Cy's. The only sign is that the last line has no line ending,
+  which is allowed. Every other cut inside a game was refused, in the three-game file that I tried.
+
+### What I tried
+- Each of the 149,221 characters of Unicode 15, apart from spaces, private ones and `*`, in a name:
+  - Teams are joined, and their spellings chosen, as ICU 72's simple case folding has it. The only
+    difference is three more pairs, such as `ﬅ` and `ﬆ`, which later Unicode versions fold.
+  - Widths agree with glibc's, apart from about 150 rare signs, such as the trigram `☰`.
+  - By FriBidi, none of them changes the order of a sheet's scores, whether alone, after a Latin or
+    a Hebrew letter, or before a digit.
+- 15,478 planted mistakes of six kinds, among titles, forfeits, tabs, wide spaces, byte order marks
+  and names in many scripts. Each message had the right line, column, end, quoted line and caret,
+  and the messages were the same and in the same order with `--standings`.
+- The command line: `--help`, options after the file or given twice, `--`, two files, an empty path,
+  and unknown or shortened options.
+- Streams that don't block, input that comes a byte at a time, a socket, standard input that's a
+  folder or is partly read, a limit on the output's size, and signals while reading and writing.
+  Nothing was lost with exit code 0.
+- A name of a million combining marks or three million colons, long runs of emoji, spaces and byte
+  order marks, 600,000 lines with no blank one, and 10 MB of NULs or random bytes. Each took at most
+  0.3 s and 100 MB. A 1.2 GB stream, mostly spaces, had all of its 12,000 games counted.
+
 ## 2027-01-06, at 9a2fedb
 One bug, in how a name is shown. I found no wrong score, hammer, figure or rank, and no panic.
 
