@@ -586,3 +586,44 @@ test "a capital settles which of two equally common spellings is shown" with sce
     expect run_command("--standings", input) == CommandResult { stdout }
   })
 }
+
+test "the kind of apostrophe and an accent's encoding don't add a team" with scenarios {
+  input = """
+    O’Neil*: 2 0
+    Müller: 0 1
+
+    Mu\u{308}ller*: 3
+    O'Neil: 0
+
+    O’Neil*: 1
+    Muller: 0
+
+    MU\u{308}LLER*: 0 2
+    ONeil: 0 0
+
+    Müller*: 1
+    Muller: 0
+
+    """
+  stdout = """
+    Rank  Team    GP  W  L  T  Pts  PF  PA  Steals  Forces  Hammer
+    --------------------------------------------------------------
+       1  Müller   4  3  1  0    6   7   2       0       0     50%
+       2  O’Neil   3  2  1  0    4   3   4       0       1     50%
+       3  Muller   2  0  2  0    0   0   2       0       2       -
+       3  ONeil    1  0  1  0    0   0   2       0       0       -
+
+    """
+  with_tool(() => {
+    expect run_command("--standings", input) == CommandResult { stdout }
+  })
+}
+
+test "a team can't play itself under another apostrophe or encoding" with scenarios {
+  input = "Ann*: 1\nBob: 0\n\nRock 'n' Café*: 1 0\nrock ‘n’ cafe\u{301}: 0 2\n"
+  with_tool(() => {
+    outcome = run_command("--standings", input)
+    expect outcome.exit_code == 1 and outcome.stdout == ""
+    expect outcome.stderr.starts_with("<stdin>:5:1: both teams have the same name")
+  })
+}
