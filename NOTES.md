@@ -1,10 +1,7 @@
 # Notes
 
 ## Open questions
-- **Is code point order the right last resort for a team's spelling?** Of spellings that are equally
-  common, and alike in having a capital, the ticket says that the one typed first will do. That
-  would break rule 10, since moving a game could change a name, and even the order of the rows. So
-  the first in code point order is shown: `MacDonald` before `Macdonald`, and `ANN` before `Ann`.
+None.
 
 ## Rules that must always hold
 1. The hammer is shown with the right team: the one that began with it until somebody scores, and
@@ -21,8 +18,8 @@
    equals L and PF equals PA.
 9. Every figure in a table agrees with the scores, hammers and forfeits on the same games' sheets.
 10. The table is the same whatever order the games, or a game's two teams, were typed in.
-11. A slip in capitals never changes a team's figures or its rank.
-12. Names that differ in more than capitals and tidied spaces are never counted as one team.
+11. Capitals, the kind of apostrophe and an accent's encoding never change a team's figures or rank.
+12. Names that differ in more than those and tidied spaces are never counted as one team.
 13. Each name in a table is one that was really typed for that team, shown as on a sheet.
 
 ## Other rules that a user would notice
@@ -40,9 +37,10 @@
 - The sheet doesn't name a winner, since the scores don't say who conceded.
 - A title that's only `#` is shown as an empty line.
 - A name may contain a colon, but can't contain `*`. On a sheet, both teams may have the same name.
-- The table tells teams apart by their tidied names, ignoring only capitals, and lists them by the
-  chosen spelling as it was typed and tidied. So two names that differ only in a control character,
-  or in how an accent is encoded, get two rows that look alike.
+- The table lists teams by the chosen spelling as it was typed and tidied. Two names that differ
+  only in a control character get two rows that look alike.
+- Accents are split from their letters, and put in Unicode's order, before capitals are ignored.
+  Unicode counts a Greek iota subscript as a small `Ι`, so `ᾳ` and `αι` are one team.
 - Simple case folding pairs `I` with `i`, and Turkish `İ` and `ı` with nothing. So `IŞIK` and `Işık`
   are two teams.
 - In choosing a team's spelling, a capital is any upper-case or title-case character, such as `ǅ`.

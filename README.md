@@ -55,12 +55,14 @@ sheets:
        3  Ann         1  0  1  0    0   3   4       1       1    100%
        3  Red Rocks   1  0  1  0    0   3   7       0       0     33%
 
-Two names are one team when, once their spaces are tidied, they differ only in capitals. That goes
-letter for letter, in any alphabet, as in Unicode's simple case folding. So `MÜLLER` is `Müller`,
-but `Muller` is another team, and `Weiss` isn't `Weiß`.
-- **Team** is the spelling that was typed in the most games, shown as on a sheet. If several are
-  equally common, one that has a capital beats one that has none. Beyond that it's the first in
-  Unicode code point order, so that the order of the games never matters.
+Two tidied names are one team when they differ only in capitals, in the kind of apostrophe (`'`,
+U+2018 or U+2019) or in how an accent is encoded (Unicode's canonical equivalence). Capitals go
+letter for letter, in any alphabet, as in Unicode's simple case folding. So `MÜLLER` is `Müller` and
+`O’Neil` is `O'Neil`, but `Muller` and `ONeil` are other teams, and `Weiss` isn't `Weiß`.
+- **Team** is the spelling that was typed in the most games, shown as on a sheet. Each apostrophe
+  and each encoding makes its own spelling. If several are equally common, one that has a capital
+  beats one that has none. Beyond that it's the first in Unicode code point order, so that the order
+  of the games never matters.
 - **GP, W, L and T** count games, wins, losses and ties. The higher total wins, and equal totals
   tie. But a team that forfeits loses and its opponent wins, whatever the totals. The ends that were
   played still count in the other figures.
@@ -127,8 +129,9 @@ before they're turned into text:
   its message, and there's a table exactly when there were games and none was refused.
 - **Counting.** Each team has one row, which counts each of its games once. Over all teams, W equals
   L and PF equals PA.
-- **Capitals.** Two tidied names are one team exactly when they differ only in capitals. Changing
-  the capitals in any names changes no team's figures or rank.
+- **Spellings.** Two tidied names are one team exactly when they differ only in capitals, once their
+  apostrophes are straightened and their accents split off. Respelling any names in that way changes
+  no team's figures or rank. Straightening the apostrophes is only tested.
 - **The name** in a row is one of the spellings that were read for that team, and beats the others
   by the rule above. Telling whether a spelling has a capital is only tested.
 - **The figures,** and the rounding of Hammer, follow the rules above, from the same scores, hammers
@@ -137,8 +140,8 @@ before they're turned into text:
   They're the same whatever order the games, or any game's two teams, are in.
 
 The proofs take the libraries' word for which characters are spaces, how text is trimmed and split
-into words, which letters differ only in case, and how text is made safe to print. The rest is only
-tested:
+into words, which letters differ only in case, how accents are split off, and how text is made safe
+to print. The rest is only tested:
 - Reading a name or a title in full from its line, and tidying its spaces. Every rule above about
   names or teams starts from the names as they were read.
 - Showing a name in full, and padding the names to one width.

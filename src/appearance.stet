@@ -1,5 +1,4 @@
 // What one game adds to the standings of each of its teams.
-import unicode
 import ./game { Game }
 import ./linescore { End, Points, Side }
 import ./team_name
@@ -9,7 +8,7 @@ pub const win: LeaguePoints = 2
 pub const tie: LeaguePoints = 1
 pub const loss: LeaguePoints = 0
 
-// One team's part in one game. Teams go by their keys, so no figure can depend on capitals.
+// One team's part in one game. Teams go by their keys, so no figure can depend on a spelling.
 pub data Appearance {
   team: Text,
   opponent: Text,
@@ -113,15 +112,15 @@ proof fn hammer_is_swapped(a: Game, b: Game, index: Int) {
   if index > 0 { hammer_is_swapped(a, b, index - 1) }
 }
 
-// Whether two games are the same but for the capitals in their names.
-pub spec fn is_recased(a: Game, b: Game) -> Bool {
-  unicode.equals_no_case(a.top_name, b.top_name)
-    and unicode.equals_no_case(a.bottom_name, b.bottom_name)
+// Whether two games are the same but for how their names are spelled.
+pub spec fn is_respelled(a: Game, b: Game) -> Bool {
+  team_name.is_respelling(a.top_name, b.top_name)
+    and team_name.is_respelling(a.bottom_name, b.bottom_name)
     and (a.first_hammer, a.score, a.forfeited_by) == (b.first_hammer, b.score, b.forfeited_by)
 }
 
-pub proof fn capitals_are_ignored(a: Game, b: Game, side: Side) {
-  require is_recased(a, b)
+pub proof fn spelling_is_ignored(a: Game, b: Game, side: Side) {
+  require is_respelled(a, b)
   claim Appearance.new(a, side) == Appearance.new(b, side)
 
   prove a.hammers() == b.hammers()

@@ -261,9 +261,9 @@ pub proof fn order_of_teams_is_ignored(a: [Game], b: [Game]) {
 
 spec fn is_same_but_for_name(a: Row, b: Row) -> Bool { a == Row { ..b, name: a.name } }
 
-// However many slips in capitals there are, each team keeps its figures and its rank.
-pub proof fn capitals_are_ignored(a: [Game], b: [Game]) {
-  require a.size == b.size, every i in 0..a.size { appearance.is_recased(a[i], b[i]) }
+// However its name is spelled in each game, each team keeps its figures and its rank.
+pub proof fn spelling_is_ignored(a: [Game], b: [Game]) {
+  require a.size == b.size, every i in 0..a.size { appearance.is_respelled(a[i], b[i]) }
   claim rows(a).size == rows(b).size and every row in rows(a) {
     any other in rows(b) { is_same_but_for_name(row, other) }
   }
@@ -274,8 +274,8 @@ pub proof fn capitals_are_ignored(a: [Game], b: [Game]) {
   spec b_bottoms = b.map(game => Appearance.new(game, :bottom))
   prove appearances_in(a) == a_tops + a_bottoms and appearances_in(b) == b_tops + b_bottoms
   prove every i in 0..a.size { a_tops[i] == b_tops[i] and a_bottoms[i] == b_bottoms[i] } by {
-    appearance.capitals_are_ignored(a[i], b[i], :top)
-    appearance.capitals_are_ignored(a[i], b[i], :bottom)
+    appearance.spelling_is_ignored(a[i], b[i], :top)
+    appearance.spelling_is_ignored(a[i], b[i], :bottom)
   }
 
   prove a_tops == b_tops and a_bottoms == b_bottoms

@@ -29,10 +29,10 @@ test "two games that are just alike both count" {
   expect rows_of("A*: 1\nB: 0\n\nA*: 1\nB: 0").map(row => row.games) == [2, 2]
 }
 
-test "names are one team only if they differ just in capitals once their spaces are tidied" {
+test "names are one team only if they differ just in spelling once their spaces are tidied" {
   expect order_of("A  B*: 1\nAB: 0\n\n A\u{a0}B *: 1\nAB: 0\n\na b*: 1\nab: 0") == ["1 A B", "2 AB"]
-  expect order_of("\u{7}*: 0\n\u{1}: 0\n\né*: 0\ne\u{301}: 0")
-    == ["1 \u{1}", "1 \u{7}", "1 e\u{301}", "1 é"]
+  expect order_of("\u{7}*: 0\n\u{1}: 0\n\né*: 0\ne: 0") == ["1 \u{1}", "1 \u{7}", "1 e", "1 é"]
+  expect order_of("é*: 1\nB: 0\n\ne\u{301}*: 1\nB: 0") == ["1 e\u{301}", "2 B"]
 }
 
 test "a game breaks a tie however its teams were spelled" {

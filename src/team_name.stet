@@ -2,10 +2,26 @@
 import unicode
 
 // Two tidied names are one team exactly when they have the same key.
-pub fn key(name: Str) -> Text { unicode.fold_simple(name) }
+// Accents are split off before folding, since a letter such as ǰ has no capital of one character.
+// unicode.name_key won't do, because it takes Weiß for Weiss.
+pub fn key(name: Str) -> Text {
+  unicode.fold_simple(unicode.nfd(straighten_apostrophes(name)))
+}
 
-pub proof fn key_ignores_just_capitals(a: Str, b: Str) {
-  claim (key(a) == key(b)) == unicode.equals_no_case(a, b)
+fn straighten_apostrophes(name: Str) -> Text {
+  name.replace("\u{2018}", "'").replace("\u{2019}", "'")
+}
+
+// Whether two names differ only in capitals, the kind of apostrophe and how accents are encoded.
+pub spec fn is_respelling(a: Str, b: Str) -> Bool {
+  unicode.equals_no_case(
+    unicode.nfd(straighten_apostrophes(a)),
+    unicode.nfd(straighten_apostrophes(b)),
+  )
+}
+
+pub proof fn key_ignores_just_spelling(a: Str, b: Str) {
+  claim (key(a) == key(b)) == is_respelling(a, b)
 }
 
 spec fn beats(a: Str, b: Str, typed: [Str]) -> Bool {

@@ -12,13 +12,14 @@ test "names that differ only in capitals have one key, in any alphabet" {
   expect key(a) == key(b)
 }
 
-test "names that differ in anything more have different keys" {
+test "names that differ in more than their spelling have different keys" {
   (a, b) = each(
     ("Muller", "Müller"),
     ("Weiss", "Weiß"),
     ("WEISS", "Weiß"),
     ("ﬁfe", "fife"),
-    ("é", "e\u{301}"),
+    ("e", "e\u{301}"),
+    ("ONeil", "O'Neil"),
     ("IŞIK", "Işık"),
     ("İpek", "ipek"),
     ("\u{ff21}", "A"),
@@ -55,4 +56,10 @@ test "beyond that, the spelling that's first in code point order is shown" {
   expect shown(["Macdonald", "MacDonald"]) == ["MacDonald"]
   expect shown(["Ann", "aNN", "ANN", "aNN", "Ann"]) == ["Ann"]
   expect shown(["οσ", "ος"]) == ["ος"]
+}
+
+test "each apostrophe and each encoding counts as its own spelling" {
+  expect shown(["O'Neil", "O’Neil", "O‘Neil", "O’Neil"]) == ["O’Neil"]
+  expect shown(["É", "É", "é", "e\u{301}", "é", "e\u{301}"]) == ["É"]
+  expect shown(["é", "e\u{301}"]) == ["e\u{301}"]
 }
