@@ -1,6 +1,12 @@
 // A plain model of the whole tool, from the text that's typed to the text that's printed. It's
 // written from SPEC.md, NOTES.md and README.md, and calls none of the real code.
 
+// These are left out of a name or a title.
+pub const dropped: List<Char> = [
+  '\u{ad}', '\u{61c}', '\u{200b}', '\u{200e}', '\u{200f}', '\u{202a}', '\u{202b}', '\u{202c}',
+  '\u{202d}', '\u{202e}', '\u{2060}', '\u{2066}', '\u{2067}', '\u{2068}', '\u{2069}', '\u{feff}',
+]
+
 pub table Name  | typed: Str               | shown: Str {
   plain         | "Red"                    | "Red"
   short         | "B"                      | "B"
@@ -9,13 +15,15 @@ pub table Name  | typed: Str               | shown: Str {
   loosely_typed | " Team \t Edin "         | "Team Edin"
   wide          | "北見"                   | "北見"
   accented      | "Mu\u{308}ller Sørensen" | "Mu\u{308}ller Sørensen"
+  pasted        | "\u{200b} Ro\u{2060}cks" | "Rocks"
   escape        | "\u{1b}[2J"              | "\u{fffd}[2J"
 }
 
-pub table Title | typed: Str         | shown: Str {
-  plain         | "# Final"          | "Final"
-  like_a_team   | "#Draw*: 19"       | "Draw*: 19"
-  loosely_typed | " \t# Sheet   B\t" | "Sheet B"
+pub table Title | typed: Str           | shown: Str {
+  plain         | "# Final"            | "Final"
+  like_a_team   | "#Draw*: 19"         | "Draw*: 19"
+  loosely_typed | " \t# Sheet   B\t"   | "Sheet B"
+  pasted        | "\u{200b}#A\u{2060}" | "A"
 }
 
 // What's typed before each end.
@@ -142,7 +150,11 @@ fn Typed.mistake(self) -> Mistake? {
 
 // This knows just the characters that the tables above use.
 fn width(text: Str) -> Int {
-  text.char_list().sum(c => if c is '北' | '見' { 2 } else if c == '\u{308}' { 0 } else { 1 })
+  text.char_list().sum(c => match c {
+    '北' | '見' => 2
+    '\u{308}' | '\u{200b}' | '\u{2060}' => 0
+    else => 1
+  })
 }
 
 // The message for a game that begins on the given line of standard input, or none if it's possible.

@@ -185,6 +185,7 @@ fn plain_text(drawn: Str) -> Text {
 fn tidied(text: Str) -> Text {
   var shown = "", is_after_space = false
   for c in text.chars {
+    if model.dropped.has(c) { continue }
     if not c.is_space() {
       if is_after_space and not shown.is_empty() { shown.push(' ') }
       shown.push_char(if c.is_unsafe_to_print() { '\u{fffd}' } else { c })
@@ -198,7 +199,7 @@ fn tidied(text: Str) -> Text {
 
 fn check_shown_in_full(title: Str, top_name: Str, bottom_name: Str) {
   converted = convert("#{title}\n{top_name}*: 1\n{bottom_name}: 0")
-  lines = converted.sheets[0].split('\n').list()  // lines() would drop a leading U+FEFF.
+  lines = converted.sheets[0].lines()
   expect lines[0] == tidied(title)
   expect lines[3].strip_suffix(" |  1* |     1")?.trim_end() == tidied(top_name)
   expect lines[4].strip_suffix(" |  0  |     0")?.trim_end() == tidied(bottom_name)
@@ -206,6 +207,18 @@ fn check_shown_in_full(title: Str, top_name: Str, bottom_name: Str) {
 
 test "a title and the names are shown in full, whatever they are" (title: Text, a: Text, b: Text) {
   check_shown_in_full(plain_text(title), "A{plain_text(a)}", "B{plain_text(b)}")
+}
+
+test "just the listed characters are dropped from a title or a name" {
+  for block in 0..0x110 {
+    var text = ""
+    for code in block * 0x1000..(block + 1) * 0x1000 {
+      if Char.of(u32(code)) is some(c) { text.push_char(c) }
+    }
+
+    text = plain_text(text)
+    check_shown_in_full(text, "A{text}", "B")
+  }
 }
 
 test "long titles and names are shown in full, with any kind of space tidied" {
