@@ -18,9 +18,11 @@ None.
    equals L and PF equals PA.
 9. Every figure in a table agrees with the scores, hammers and forfeits on the same games' sheets.
 10. The table is the same whatever order the games, or a game's two teams, were typed in.
-11. Capitals, the kind of apostrophe and an accent's encoding never change a team's figures or rank.
+11. Capitals, the kind of apostrophe, an accent's encoding and the characters that tidying drops
+    never change a team's figures or rank.
 12. Names that differ in more than those and tidied spaces are never counted as one team.
 13. Each name in a table is one that was really typed for that team, shown as on a sheet.
+14. A name that's copied from a sheet or a table is the same team, unless it had a control character.
 
 ## Other rules that a user would notice
 - A refused game gets one message, for the first mistake found. Typing mistakes are looked for
@@ -46,8 +48,11 @@ None.
 - In choosing a team's spelling, a capital is any upper-case or title-case character, such as `ǅ`.
 - With `--standings`, a game that has the same team twice, and is also all X with no F, gets the
   message about the name.
-- In a name or a title, each run of spaces becomes one space, and a control character is shown as
-  U+FFFD.
+- A control character in a name or a title is shown as U+FFFD. So are the private-use characters
+  U+10FE80 to U+10FEFF, which count as control characters here.
+- A line is a title even if characters that tidying drops come before its `#`. Outside a name or a
+  title, such as after the `*`, among the scores or alone on a line, they're typing mistakes.
+- A message quotes its line untidied, and shows a direction mark that was typed there as U+FFFD.
 - A name or a message that has right-to-left text, such as Hebrew or Arabic, is printed with
   invisible left-to-right marks (U+200E), so that the scores after it aren't shown in reverse.
 - Windows line endings and byte order marks are accepted. A line that isn't UTF-8 refuses only its

@@ -41,6 +41,10 @@ Then `tmp/linescore league.txt` prints:
   anywhere else among the scores, or with no end before it. If both teams have one, the second is
   refused, after any other typing mistake and before impossible scores.
 - A game may begin with a title, on a line that starts with `#`. So a name can't begin with `#`.
+- Names and titles are tidied. These invisible characters are dropped: U+00AD, U+061C, U+200B,
+  U+200E, U+200F, U+202A to U+202E, U+2060, U+2066 to U+2069 and U+FEFF. Others, such as joiners,
+  stay. Then each run of spaces becomes one space, or none at either end. A name with nothing left
+  is refused. A message's column still counts the line as it was typed.
 
 Mixed doubles isn't supported: a blank end passes the hammer there, but never does here.
 
@@ -142,8 +146,9 @@ before they're turned into text:
 The proofs take the libraries' word for which characters are spaces, how text is trimmed and split
 into words, which letters differ only in case, how accents are split off, and how text is made safe
 to print. The rest is only tested:
-- Reading a name or a title in full from its line, and tidying its spaces. Every rule above about
-  names or teams starts from the names as they were read.
+- Telling a title by its `#`, reading a name or a title in full from its line, and tidying it. Every
+  rule above about names or teams starts from the tidied names.
+- That a name that's copied from a sheet or a table is the same team.
 - Showing a name in full, and padding the names to one width.
 - The marks that stop a right-to-left name from reversing the scores after it. They can put the
   name's own words in the wrong order, if it has a digit or a colon (see REVIEWS.md).

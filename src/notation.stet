@@ -1,10 +1,10 @@
 // Reads a game from its paragraph, or fails with a Refusal that points to the mistake.
-import unicode
 import ./game { Game }
 import ./linescore { Impossible, Linescore, Mark, Side }
 import ./source { Line, Refusal }
 import ./team_line { TeamLine }
 import ./team_name
+import ./tidy
 
 // A team's line, as it was typed and as it was understood.
 type Team { line: Line, parsed: TeamLine }
@@ -33,7 +33,7 @@ spec fn text_of(line: Line) -> Str? {
 }
 
 spec fn is_title(line: Line) -> Bool {
-  text_of(line) is some(text) and unicode.trim(text).starts_with("#")
+  text_of(line) is some(text) and tidy.after_hash(text) is not none
 }
 
 spec fn is_team(line: Line) -> Bool {
@@ -244,10 +244,7 @@ pub fn read_league_game(paragraph: [Line]) -> Game {
 }
 
 // Returns none if the line isn't a title.
-fn read_title(line: Line) -> Text? {
-  after_hash = try unicode.trim(line.text()).strip_prefix("#")
-  unicode.words(after_hash).join(" ")
-}
+fn read_title(line: Line) -> Text? { tidy.text(try tidy.after_hash(line.text())) }
 
 fn read_team(line: Line) -> Team {
   claim succeeds == is_team(line)

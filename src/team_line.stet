@@ -3,6 +3,7 @@
 import unicode
 import ./linescore { Mark }
 import ./source
+import ./tidy
 
 pub data TeamLine {
   name: Text,
@@ -75,7 +76,7 @@ pub spec fn has_problem(line: Str, at: Int, problem: Problem) -> Bool {
   (start, end) = (label.size + 1, scores_end(line, label.size + 1))
   match problem {
     :no_colon => false
-    :no_name => at == 0 and unicode.words(name).is_empty()
+    :no_name => at == 0 and tidy.text(name).is_empty()
     :misplaced_star =>
       at == name.size and after_star is some(rest) and not unicode.trim(rest).is_empty()
     :no_scores => at == start and typed_offsets(line).is_empty()
@@ -131,7 +132,7 @@ fn parse_label(label: Str) -> (Text, Size?) {
     fail Mistake { offset: before_star.size, problem: :misplaced_star }
   }
 
-  name = unicode.words(before_star).join(" ")
+  name = tidy.text(before_star)
   if name.is_empty() { fail Mistake { offset: 0, problem: :no_name } }
 
   (name, after_star.map(_ => before_star.size))
