@@ -139,3 +139,24 @@ test "a name that's copied from a sheet or a table is the same team" (parts: Lis
   (from_table, _) = rows_for([name])[0].trim_prefix("   1  ").cut_text("1  1  0  0")
   expect rows_for([name, from_sheet, from_table]) == rows_for([name, name, name])
 }
+
+table Stray | text: Str {
+  colon     | ":"
+  star      | "*"
+  space     | " "
+  wide      | "\u{3000}"
+  hidden    | "\u{200b}"
+}
+
+test "no slip between a name and its scores makes another team" (strays: List<Stray>) {
+  name = each("Ann", "Club 2: B")
+  line = name + strays.map(stray => stray.text).join("") + ": 2"
+  opponent = if line.contains("*") { "Zed" } else { "Zed*" }
+  converted = report.tabulate("{name}*: 2\nZed: 0\n\n{line}\n{opponent}: 0")
+
+  // The table has a heading, a rule and two rows.
+  expect converted.sheets.all(printed => printed.lines().size == 4)
+  if not strays.has(:star) {
+    expect converted.refusals.is_empty() == not strays.has(:colon)
+  }
+}

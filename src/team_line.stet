@@ -104,6 +104,9 @@ pub fn parse(line: Str) -> TeamLine {
     result.marks == typed_marks(line) and result.mark_offsets == typed_offsets(line)
   }
 
+  // A colon that's typed twice never makes a new team.
+  claim if succeeds { not result.name.ends_with(":") }
+
   // The team has the star exactly when there's one on its line.
   claim if succeeds { result.star_offset == line.bytes.find('*') }
   claim if succeeds { result.colon_offset == line.bytes.find_last(':') }
