@@ -38,7 +38,7 @@ None.
   letter.
 - The sheet doesn't name a winner, since the scores don't say who conceded.
 - A title that's only `#` is shown as an empty line.
-- A name may contain a colon, but can't contain `*`. On a sheet, both teams may have the same name.
+- A name can't contain `*`. On a sheet, both teams may have the same name.
 - The table lists teams by the chosen spelling as it was typed and tidied. Two names that differ
   only in a control character get two rows that look alike.
 - Accents are split from their letters, and put in Unicode's order, before capitals are ignored.

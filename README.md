@@ -33,6 +33,8 @@ Then `tmp/linescore league.txt` prints:
   the total. Leave a blank line between games, and save the file as UTF-8.
 - A `*` after a name marks the team that began with the hammer. A forfeit in which every end is X
   needs none.
+- A name may contain a colon, as in `Club 2: B`. One that ends in a colon once it's tidied, as in
+  `Ann:: 1 0`, is refused at that colon, after a misplaced `*` and before a mistake in its scores.
 - An end is one digit from 0 to 8. Put spaces between all of a line's ends, or between none.
 - A blank end is `0` for both teams. An end left unplayed after a concession is `X` (or `x`) for
   both. The sheet has only the ends that you type.
@@ -106,7 +108,7 @@ These are proved for any input, apart from the jobs that are listed below as onl
 - **Reading a game.** The hammer begins with the team whose line has the `*`, with or without a
   title. Each team's scores are just the digits and Xs after the last colon on its own line, and it
   forfeited exactly when there's an F there. No line of an accepted game has a line break of any
-  kind in the middle of its text.
+  kind in the middle of its text, and no tidied name ends in a colon.
 - **Refusing.** A game is refused exactly when it breaks the notation, both teams score in an end, a
   score is over 8, only one team has played an end, the rows differ in length, or play goes on after
   an X.

@@ -199,6 +199,11 @@ fn tidied(text: Str) -> Text {
 
 fn check_shown_in_full(title: Str, top_name: Str, bottom_name: Str) {
   converted = convert("#{title}\n{top_name}*: 1\n{bottom_name}: 0")
+  if tidied(top_name).ends_with(":") or tidied(bottom_name).ends_with(":") {
+    expect converted.refusals[0].message.starts_with("a name can't end in a colon")
+    return
+  }
+
   lines = converted.sheets[0].lines()
   expect lines[0] == tidied(title)
   expect lines[3].strip_suffix(" |  1* |     1")?.trim_end() == tidied(top_name)
@@ -217,13 +222,13 @@ test "just the listed characters are dropped from a title or a name" {
     }
 
     text = plain_text(text)
-    check_shown_in_full(text, "A{text}", "B")
+    check_shown_in_full(text, "A{text}A", "B")
   }
 }
 
 test "long titles and names are shown in full, with any kind of space tidied" {
   text = "Royal\u{a0}\u{a0}Caledonian\u{3000}#2: ".repeat(200)
-  check_shown_in_full("{text}*", "A{text}", "B{text}")
+  check_shown_in_full("{text}*", "A{text}A ", "B{text}B ")
 }
 
 test "a mistake far along a line is quoted in full, with the caret under it" {

@@ -18,6 +18,7 @@ pub table Problem | message: Str {
   no_colon        | "expected a team's name, a colon and its scores, as in \"Red*: 0 2 1\""
   no_name         | "the team has no name"
   misplaced_star  | "the hammer's * goes once, between the name and the colon"
+  extra_colon     | "a name can't end in a colon, so type just one before the scores"
   no_scores       | "expected the team's scores after the colon"
   not_a_score     | "expected a score from 0 to 8, or X for an end that wasn't played"
   run_together    | "each end is one digit or X, with spaces between all of the ends or none"
@@ -79,6 +80,7 @@ pub spec fn has_problem(line: Str, at: Int, problem: Problem) -> Bool {
     :no_name => at == 0 and tidy.text(name).is_empty()
     :misplaced_star =>
       at == name.size and after_star is some(rest) and not unicode.trim(rest).is_empty()
+    :extra_colon => tidy.text(name).ends_with(":") and at == name.cut_last(':').0.size
     :no_scores => at == start and typed_offsets(line).is_empty()
     :not_a_score => start <= at < end and is_stray(line, at)
     :run_together =>
@@ -137,6 +139,10 @@ fn parse_label(label: Str) -> (Text, Size?) {
 
   name = tidy.text(before_star)
   if name.is_empty() { fail Mistake { offset: 0, problem: :no_name } }
+  if name.ends_with(":") {
+    (before_colon, _) = before_star.cut_last(':')
+    fail Mistake { offset: before_colon.size, problem: :extra_colon }
+  }
 
   (name, after_star.map(_ => before_star.size))
 }
@@ -175,7 +181,7 @@ fn parse_scores(line: Str, start: Size, end: Size) -> (List<Mark>, List<Size>) {
   }
 
   claim if fails Mistake(mistake) {
-    mistake.offset >= start and match mistake.problem {
+    start <= mistake.offset < end and match mistake.problem {
       :not_a_score => is_stray(line, mistake.offset)
       :run_together =>
         are_run_together(line, mistake.offset) and unicode.words(line[start..end]).size > 1

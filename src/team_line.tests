@@ -31,6 +31,14 @@ test "each mistake is found at its spot" {
   expect parse("Red: 2 10 0") fails Mistake { offset: 7, problem: :run_together }
 }
 
+test "a name that ends in a colon is refused there, after a misplaced star and before its scores" {
+  line = each("Ann:: 1 0", "Ann:*: 1 0", "Ann: \u{200b} : 1", "Ann::", "Ann:: Q", "Ann:: 2 10")
+  expect parse(line) fails Mistake { offset: 3, problem: :extra_colon }
+  expect parse("2: B::: 1") fails Mistake { offset: 5, problem: :extra_colon }
+  expect parse(":: 1") fails Mistake { offset: 0, problem: :extra_colon }
+  expect parse("Ann:*:: 1") fails Mistake { offset: 4, problem: :misplaced_star }
+}
+
 test "nothing but a digit or an X is taken for a score" {
   word = each("-", "-1", "O", ".", "*", "٣", "²")
   expect parse("Red: 0 {word} 1") fails Mistake { offset: 7, problem: :not_a_score }
