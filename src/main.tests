@@ -630,10 +630,10 @@ test "a team can't play itself under another apostrophe or encoding" with scenar
 
 test "an invisible character doesn't add a team" with scenarios {
   input = """
-    חיפה*: 2 0
+    חיפה 2*: 2 0
     Ann\u{200b}: 0 1
 
-    \u{200e}חיפה\u{200e}*: 3
+    \u{200e}חיפה 2\u{200e}*: 3
     Red \u{2060} Rocks: 0
 
     \u{202a}Ann\u{202c}*: 1
@@ -643,7 +643,7 @@ test "an invisible character doesn't add a team" with scenarios {
   stdout = """
     Rank  Team       GP  W  L  T  Pts  PF  PA  Steals  Forces  Hammer
     -----------------------------------------------------------------
-       1  \u{200e}חיפה\u{200e}        2  2  0  0    4   5   1       0       1    100%
+       1  \u{200e}חיפה 2\u{200e}      2  2  0  0    4   5   1       0       1    100%
        2  Ann         2  1  1  0    2   2   2       0       0      0%
        3  Red Rocks   2  0  2  0    0   0   4       0       1       -
 
@@ -705,5 +705,34 @@ test "a name may have a colon inside it, but not at its end" with scenarios {
     """
   with_tool(() => {
     expect run_command("", input) == CommandResult { exit_code: 1, stdout, stderr }
+  })
+}
+
+test "a sheet has no marks inside a right-to-left name with a number or a colon" with scenarios {
+  input = "نادي 6 أكتوبر*: 2 0 1\nBob: 0 1 0\n\nמכבי: חיפה*: 1 X\nחיפה 2: 0 X F\n"
+  stdout = """
+    End           |  1   2   3  | Total
+    --------------+-------------+------
+    \u{200e}نادي 6 أكتوبر\u{200e} |  2*  0   1* |     3
+    Bob           |  0   1*  0  |     1
+    * hammer
+
+    End        |  1   2  | Total
+    -----------+---------+------
+    \u{200e}מכבי: חיפה\u{200e} |  1*  X  |     1
+    \u{200e}חיפה 2\u{200e}     |  0   X  |     0
+    * hammer   X not played
+    \u{200e}חיפה 2\u{200e} forfeited
+
+    """
+  with_tool(() => { expect run_command("", input) == CommandResult { stdout } })
+}
+
+test "a message has no marks inside a right-to-left name" with scenarios {
+  with_tool(() => {
+    outcome = run_command("", input: "Bob*: 2 1\nמכבי 2 חיפה: 0 1\n")
+    expect outcome.exit_code == 1 and outcome.stdout == ""
+    expect outcome.stderr.lines()[1..]
+      == ["  \u{200e}מכבי 2 חיפה\u{200e}: 0 1", "{" ".repeat(17)}^"]
   })
 }
