@@ -112,7 +112,13 @@ fn team_row(game: Game, side: Side) -> Row {
   }
 }
 
-pub fn name_label(name: Str) -> Text { direction.keep_order(printf.replace_control_chars(name)) }
+pub fn name_label(name: Str) -> Text {
+  // The name is shown whole, with no mark inside it that could reorder its words.
+  spec shown = printf.replace_control_chars(name).bytes
+  claim result.bytes == shown or result.bytes == "\u{200e}".bytes + shown + "\u{200e}".bytes
+
+  direction.keep_order(printf.replace_control_chars(name))
+}
 
 fn team_cells(game: Game, side: Side) -> List<Text> {
   spec marks = game.score.row(side)
