@@ -23,6 +23,7 @@ None.
 12. Names that differ in more than those and tidied spaces are never counted as one team.
 13. Each name in a table is one that was really typed for that team, shown as on a sheet.
 14. A name that's copied from a sheet or a table is the same team, unless it had a control character.
+15. A name never reorders the scores after it, and the program's marks never reorder a name.
 
 ## Other rules that a user would notice
 - A refused game gets one message, for the first mistake found. Typing mistakes are looked for
@@ -43,8 +44,6 @@ None.
   only in a control character get two rows that look alike.
 - Accents are split from their letters, and put in Unicode's order, before capitals are ignored.
   Unicode counts a Greek iota subscript as a small `Ι`, so `ᾳ` and `αι` are one team.
-- Simple case folding pairs `I` with `i`, and Turkish `İ` and `ı` with nothing. So `IŞIK` and `Işık`
-  are two teams.
 - In choosing a team's spelling, a capital is any upper-case or title-case character, such as `ǅ`.
 - With `--standings`, a game that has the same team twice, and is also all X with no F, gets the
   message about the name.
@@ -53,8 +52,9 @@ None.
 - A line is a title even if characters that tidying drops come before its `#`. Outside a name or a
   title, such as after the `*`, among the scores or alone on a line, they're typing mistakes.
 - A message quotes its line untidied, and shows a direction mark that was typed there as U+FFFD.
-- A name or a message that has right-to-left text, such as Hebrew or Arabic, is printed with
-  invisible left-to-right marks (U+200E), so that the scores after it aren't shown in reverse.
+- On a message's quoted line, the name that's kept free of marks ends at its `*`, or else at the last
+  colon. With neither, it ends with the line's last right-to-left character. A quoted title and the
+  file's name are kept whole too. A title on a sheet gets no marks.
 - Windows line endings and byte order marks are accepted. A line that isn't UTF-8 refuses only its
   own game.
 - A line ends with LF or CR LF. Any other line break in the middle of a line's text, such as a lone

@@ -48,7 +48,9 @@ Then `tmp/linescore league.txt` prints:
   stay. Then each run of spaces becomes one space, or none at either end. A name with nothing left
   is refused. A message's column still counts the line as it was typed.
 
-Mixed doubles isn't supported: a blank end passes the hammer there, but never does here.
+A name reads as it would alone on a left-to-right line, with the scores after it in order, in
+messages too. On sheets and in tables, a name with right-to-left text, such as Hebrew or Arabic, has
+one invisible mark (U+200E) before it, one after it and none inside.
 
 ## Standings
 `tmp/linescore --standings league.txt` reads the same input, and prints one table in place of the
@@ -101,6 +103,14 @@ The exit code is 0 if every game was accepted, 1 if one was refused or there wer
 command line is wrong or the input can't be read. It's 3 if the output couldn't be written, or 141
 if its reader left early, as `| head` does. The messages are printed even then.
 
+## Limits
+- Other names that look alike, and Turkish or Greek capitals such as `IŞIK` for `Işık`, can still be
+  two teams.
+- A game that's typed twice counts twice.
+- A typed total can pass for an end, and a title without its `#` for a team.
+- Without an F, the totals decide, whoever conceded.
+- Mixed doubles isn't supported: a blank end passes the hammer there, but never does here.
+
 ## What's proved, and what's only tested
 These are proved for any input, apart from the jobs that are listed below as only tested:
 - **Finding the games.** Every line that isn't blank is kept, once, in order and with its own line
@@ -120,7 +130,8 @@ These are proved for any input, apart from the jobs that are listed below as onl
 - **The sheet.** A played end shows the team's points, and a star exactly when it held the hammer.
   An unplayed end shows an X and no star. Each total is the sum of its row. The heading numbers the
   ends from 1. If the names are padded to one width, each score stands under its own end's number
-  and each total under "Total". A last line names the team that forfeited, if one did.
+  and each total under "Total". A last line names the team that forfeited, if one did. A name is
+  shown whole, with a direction mark at each end or with none.
 - **The output.** Each game gets its own sheet or its own message, unless you ask for standings.
   Unless writing fails, standard output is just the sheets, in the order that they were typed. Each
   message is sent once, in order and after the sheets, even if those couldn't be written.
@@ -151,9 +162,9 @@ to print. The rest is only tested:
 - Telling a title by its `#`, reading a name or a title in full from its line, and tidying it. Every
   rule above about names or teams starts from the tidied names.
 - That a name that's copied from a sheet or a table is the same team.
-- Showing a name in full, and padding the names to one width.
-- The marks that stop a right-to-left name from reversing the scores after it. They can put the
-  name's own words in the wrong order, if it has a digit or a colon (see REVIEWS.md).
+- Padding the names to one width.
+- Which names get direction marks, where a message's marks go, and that they keep the scores in
+  order.
 - The line of dashes under a sheet's heading, and the key below its scores.
 - Printing the standings: that every row is shown, in order, with each figure under its own heading.
 - The order of the messages with `--standings`.
@@ -172,4 +183,5 @@ ends, and whole files with titles, awkward names and mistakes. They also try nam
 random, and damaged and very large input.
 
 The standings of random leagues, with slips in capitals, are compared with src/league_model.tests,
-which counts them from the printed sheets.
+which counts them from the printed sheets. src/names.tests follows names from the typed text to the
+output, with accents, apostrophes, invisible characters, stray colons and right-to-left text.

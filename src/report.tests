@@ -1,4 +1,5 @@
 // Compares the conversion of one game, from text to text, with the model.
+import printf
 import random
 import unicode
 import ./direction
@@ -136,18 +137,28 @@ fn shows_numbers_in_order(line: Str) -> Bool {
   true
 }
 
+// A name's own numbers follow its direction. It's tidied on a sheet, but not in a message.
+fn without_own_numbers(line: Str, name: Str) -> Text {
+  var masked: Text = line
+  for shown in [tidied(name), printf.replace_control_chars(name)] {
+    masked = masked.replace("\u{200e}{shown}\u{200e}", "\u{200e}{shown.replace("2", "_")}\u{200e}")
+  }
+
+  masked
+}
+
 // Tries the text as a name, as a slip among the scores and as the name of the file.
 fn check_order(text: Str) {
   converted = convert("{text}*: 2 0\nB: 0 1\n\n{text}*: 2 {text} 9\nB: 0 1 0")
   for printed in converted.sheets + converted.refusals.map(refusal => refusal.render(text)) {
     for line in printed.lines() {
-      expect shows_numbers_in_order(line)
+      expect shows_numbers_in_order(without_own_numbers(line, text))
       expect line.chars.all(c => c == '\u{200e}' or not c.is_unsafe_to_print())
     }
   }
 }
 
-test "no right-to-left letter changes the order that the numbers are shown in" {
+test "no right-to-left letter changes the order of the numbers after a name" {
   for code in 0..0x2_0000 {
     if Char.of(u32(code)) is some(c) and right_to_left_scripts.has(unicode.script(c)) {
       check_order("{c}")
@@ -166,7 +177,7 @@ table Piece | text: Str {
   override  | "\u{202e}"
 }
 
-test "no mix of directions changes the order that the numbers are shown in" (pieces: List<Piece>) {
+test "no mix of directions changes the order of the numbers after a name" (pieces: List<Piece>) {
   check_order(pieces.map(piece => piece.text).join(""))
 }
 
@@ -175,7 +186,7 @@ fn plain_text(drawn: Str) -> Text {
   var text = ""
   for c in drawn.chars {
     is_reserved = c is '*' | '\n'..='\r' | '\u{85}' | '\u{2028}' | '\u{2029}'
-    if not is_reserved and direction.keep_order("{c}").size == c.utf8_size() { text.push_char(c) }
+    if not is_reserved and not direction.is_right_to_left(c) { text.push_char(c) }
   }
 
   text
