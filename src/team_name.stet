@@ -9,6 +9,7 @@ pub fn key(name: Str) -> Text {
 }
 
 fn straighten_apostrophes(name: Str) -> Text {
+  if name.is_ascii() { return name }
   name.replace("\u{2018}", "'").replace("\u{2019}", "'")
 }
 

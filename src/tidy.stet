@@ -3,8 +3,11 @@ import unicode
 
 // Drops the invisible characters, and leaves one space between the words.
 pub fn text(typed: Str) -> Text {
-  unicode.words(unicode.split_where(typed, is_dropped).join("")).join(" ")
+  if typed.is_ascii() { return single_spaced(typed) }
+  single_spaced(unicode.split_where(typed, is_dropped).join(""))
 }
+
+fn single_spaced(typed: Str) -> Text { unicode.words(typed).join(" ") }
 
 // Whether there's nothing to see of a character at the start or the end of a name.
 pub fn is_unseen(c: Char) -> Bool { c.is_space() or is_dropped(c) }
