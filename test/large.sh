@@ -59,3 +59,21 @@ awk 'BEGIN {
 test "$(wc -l < out)" -eq 4
 grep -q '^   1  Üüüüüüüüüüüüüüüü  65537  65537  ' out
 grep -q '^   2  B  *65537      0  65537  ' out
+
+# One team's name has 400,000 accents, typed in two orders, and the other's is mostly invisible.
+awk 'BEGIN {
+  printf "a"; for (i = 0; i < 200000; i++) printf "\314\201\314\243"; print "*: 2\nB: 0\n"
+  printf "A"; for (i = 0; i < 200000; i++) printf "\314\243\314\201"; print "*: 2"
+  for (i = 0; i < 200000; i++) printf "\342\200\213 "; print "B: 0"
+}' > accents
+"$PROGRAM" --standings accents > out
+test "$(wc -l < out)" -eq 4
+grep -q '^   2  B  *2  0  2  ' out
+
+# A message quotes a right-to-left name that has 200,000 numbers and colons, with just two marks.
+awk 'BEGIN { for (i = 0; i < 200000; i++) printf "ח 2:"; print ": 1\nB*: 0" }' > quoted
+code=0
+"$PROGRAM" quoted 2> err || code=$?
+test "$code" = 1
+grep -q '^quoted:1:800000: a name can.t end in a colon' err
+test "$(grep -o "$(printf '\342\200\216')" err | wc -l)" -eq 2
