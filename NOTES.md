@@ -1,7 +1,11 @@
 # Notes
 
 ## Open questions
-None.
+- **Should `ᾳ` and `αι` be one team?** They are, since `ᾳ` is `α` with the iota subscript U+0345,
+  and Unicode's case folding pairs that with `ι`. Rules 11 and 12 clash if the subscript is typed
+  before another accent on its letter. Unicode moves it last, so such a name is one team with `άι`
+  and not with `αί`, though it differs from that one only in case. Joining all three would break
+  rule 12.
 
 ## Rules that must always hold
 1. The hammer is shown with the right team: the one that began with it until somebody scores, and
@@ -22,7 +26,8 @@ None.
     never change a team's figures or rank.
 12. Names that differ in more than those and tidied spaces are never counted as one team.
 13. Each name in a table is one that was really typed for that team, shown as on a sheet.
-14. A name that's copied from a sheet or a table is the same team, unless it had a control character.
+14. A name that's copied from a sheet or a table is the same team, unless it had a control
+    character.
 15. A name never reorders the scores after it, and the program's marks never reorder a name.
 
 ## Other rules that a user would notice
@@ -42,8 +47,6 @@ None.
 - A name can't contain `*`. On a sheet, both teams may have the same name.
 - The table lists teams by the chosen spelling as it was typed and tidied. Two names that differ
   only in a control character get two rows that look alike.
-- Accents are split from their letters, and put in Unicode's order, before capitals are ignored.
-  Unicode counts a Greek iota subscript as a small `Ι`, so `ᾳ` and `αι` are one team.
 - In choosing a team's spelling, a capital is any upper-case or title-case character, such as `ǅ`.
 - With `--standings`, a game that has the same team twice, and is also all X with no F, gets the
   message about the name.
@@ -52,9 +55,9 @@ None.
 - A line is a title even if characters that tidying drops come before its `#`. Outside a name or a
   title, such as after the `*`, among the scores or alone on a line, they're typing mistakes.
 - A message quotes its line untidied, and shows a direction mark that was typed there as U+FFFD.
-- On a message's quoted line, the name that's kept free of marks ends at its `*`, or else at the last
-  colon. With neither, it ends with the line's last right-to-left character. A quoted title and the
-  file's name are kept whole too. A title on a sheet gets no marks.
+- On a message's quoted line, the name that's kept free of marks ends at its `*`, or else at the
+  last colon. With neither, it ends with the line's last right-to-left character. A quoted title and
+  the file's name are kept whole too. A title on a sheet gets no marks.
 - Windows line endings and byte order marks are accepted. A line that isn't UTF-8 refuses only its
   own game.
 - A line ends with LF or CR LF. Any other line break in the middle of a line's text, such as a lone
