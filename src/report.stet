@@ -54,13 +54,12 @@ pub fn convert(input: [u8]) -> Report {
     }
 
     proof count_one_more(games, at)
+    prove is_good(lines) == notation.is_good_game(lines) by { unfold is_good(lines) 1 }
     game = notation.read_game(lines) catch refusal {
-      prove not is_good(lines) by { unfold is_good(lines) 1 }
       report.refusals.push(refusal)
       continue
     }
 
-    prove is_good(lines) by { unfold is_good(lines) 1 }
     report.sheets.push(sheet.render(game))
   }
 
