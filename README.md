@@ -106,6 +106,9 @@ if its reader left early, as `| head` does. The messages are printed even then.
 ## Limits
 - Other names that look alike, and Turkish or Greek capitals such as `IŞIK` for `Işık`, can still be
   two teams.
+- `ᾳ` and `αι` are one team, since Unicode folds the Greek iota subscript to `ι`. A subscript that's
+  typed before another accent on its letter counts as coming after it, so that name is one team with
+  `άι` and not with `αί`.
 - A game that's typed twice counts twice.
 - A typed total can pass for an end, and a title without its `#` for a team.
 - Without an F, the totals decide, whoever conceded.
