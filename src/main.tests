@@ -1,6 +1,18 @@
-// These tests run the real main on a simulated machine.
+// Tests the command itself, by running the real main on a simulated machine.
 import server/scenarios { CommandResult, run_command, start_command }
 import ./model { Gap, Name, Team, Title, Typed }
+
+with scenarios
+
+// Runs the command once, on a new machine that has just these files.
+pub fn run_tool(arguments: Str, input: [u8] = [], files: [(Str, [u8])] = []) -> CommandResult {
+  var outcome: CommandResult? = none
+  scenarios.run(main, autostart: false, files: files, () => {
+    outcome = run_command(arguments, input)
+  })
+
+  outcome else panic("the scene runs once")
+}
 
 const good_game = "Red*: 0 2 X\nBlue: 1 0 X\n"
 const bad_game = "Red*: 0 2\nBlue: 0 1\n"
@@ -14,69 +26,56 @@ const good_sheet = """
 
   """
 
-fn with_tool(scene: fn()) {
-  scenarios.run(main, autostart: false, files: [("good", good_game), ("bad", bad_game)], scene)
+test "a file and standard input give the same sheet" {
+  expect run_tool("good", files: [("good", good_game)]) == CommandResult { stdout: good_sheet }
+  expect run_tool("", input: good_game) == CommandResult { stdout: good_sheet }
+  expect run_tool("-", input: good_game) == CommandResult { stdout: good_sheet }
 }
 
-test "a file and standard input give the same sheet" with scenarios {
-  with_tool(() => {
-    expect run_command("good") == CommandResult { stdout: good_sheet }
-    expect run_command("", input: good_game) == CommandResult { stdout: good_sheet }
-    expect run_command("-", input: good_game) == CommandResult { stdout: good_sheet }
-  })
-}
-
-test "a refused game gets a message and no sheet" with scenarios {
+test "a refused game gets a message and no sheet" {
   message = """
     bad:2:9: end 2: both teams scored, but only one can score in an end
       Blue: 0 1
               ^
 
     """
-  with_tool(() => {
-    expect run_command("bad") == CommandResult { exit_code: 1, stderr: message }
-  })
+  expect run_tool("bad", files: [("bad", bad_game)])
+    == CommandResult { exit_code: 1, stderr: message }
 }
 
-test "the games around a refused one still get their sheets" with scenarios {
-  with_tool(() => {
-    outcome = run_command("", input: [good_game, bad_game, good_game, bad_game].join("\n"))
-    expect outcome.exit_code == 1
-    expect outcome.stdout == "{good_sheet}\n{good_sheet}"
-    expect outcome.stderr.contains("<stdin>:5:9: end 2: both teams scored")
-    expect outcome.stderr.contains("<stdin>:11:9: end 2: both teams scored")
-  })
+test "the games around a refused one still get their sheets" {
+  outcome = run_tool("", input: [good_game, bad_game, good_game, bad_game].join("\n"))
+  expect outcome.exit_code == 1
+  expect outcome.stdout == "{good_sheet}\n{good_sheet}"
+  expect outcome.stderr.contains("<stdin>:5:9: end 2: both teams scored")
+  expect outcome.stderr.contains("<stdin>:11:9: end 2: both teams scored")
 }
 
-test "an input with no games, or one that can't be read, isn't a success" with scenarios {
-  with_tool(() => {
-    expect run_command("", input: "\n")
-      == CommandResult { exit_code: 1, stderr: "linescore: the input has no games\n" }
-    expect run_command("x")
-      == CommandResult { exit_code: 2, stderr: "linescore: \"x\": no such file or folder\n" }
-    expect run_command("good bad").exit_code == 2
-  })
+test "an input with no games, or one that can't be read, isn't a success" {
+  expect run_tool("", input: "\n")
+    == CommandResult { exit_code: 1, stderr: "linescore: the input has no games\n" }
+  expect run_tool("x")
+    == CommandResult { exit_code: 2, stderr: "linescore: \"x\": no such file or folder\n" }
+  expect run_tool("good bad", files: [("good", good_game), ("bad", bad_game)]).exit_code == 2
 }
 
-test "the help shows the notation" with scenarios {
-  with_tool(() => {
-    help = run_command("--help").stdout
-    for words in ["Red*: 0 2 0 1 X X", "--standings", "An F after", "a title", "starts with #"] {
-      expect help.contains(words)
-    }
-  })
+test "the help shows the notation" {
+  help = run_tool("--help").stdout
+  for words in ["Red*: 0 2 0 1 X X", "--standings", "An F after", "a title", "starts with #"] {
+    expect help.contains(words)
+  }
 }
 
-test "a reader that goes away ends the tool with 141" with scenarios {
-  with_tool(() => {
+test "a reader that goes away ends the tool with 141" {
+  scenarios.run(main, autostart: false, files: [("good", good_game)], () => {
     process = start_command("good")
     process.close_output()
     expect process.wait_for_exit(1m) == 141
   })
 }
 
-test "a refused game is reported even if the reader goes away" with scenarios {
-  with_tool(() => {
+test "a refused game is reported even if the reader goes away" {
+  scenarios.run(main, autostart: false, () => {
     process = start_command("")
     process.close_output()
     process.type_text("{good_game}\n{bad_game}")
@@ -167,16 +166,16 @@ fn check_against_model(games: [(Typed, BlankLines)], line_end: Str) {
   }
 
   exit_code = if stderr.is_empty() { 0 } else { 1 }
-  expect run_command("", input: lines.join(line_end))
+  expect run_tool("", input: lines.join(line_end))
     == CommandResult { exit_code, stdout: sheets.join("\n"), stderr }
 }
 
-test "a whole file matches the model" (entries: Entries, is_from_windows: Bool) with scenarios {
+test "a whole file matches the model" (entries: Entries, is_from_windows: Bool) {
   games = entries.map(entry => (entry.typed(), entry.after))
-  with_tool(() => check_against_model(games, if is_from_windows { "\r\n" } else { "\n" }))
+  check_against_model(games, if is_from_windows { "\r\n" } else { "\n" })
 }
 
-test "the sheets, and then the messages, come in the order of their games" with scenarios {
+test "the sheets, and then the messages, come in the order of their games" {
   // No two of these are alike, and the odd ones have a mistake.
   games = List.filled_by(8, i => {
     top = Team { has_star: true, marks: "{8 - i}" }
@@ -184,27 +183,23 @@ test "the sheets, and then the messages, come in the order of their games" with 
     (Typed { top, bottom }, BlankLines.one)
   })
 
-  with_tool(() => check_against_model(games, "\n"))
+  check_against_model(games, "\n")
 }
 
-test "a line that isn't UTF-8 refuses only its own game" with scenarios {
+test "a line that isn't UTF-8 refuses only its own game" {
   input = concat([good_game, "\nM", [0xfc], "ller*: 1\nB: 0\n\n", good_game])
-  with_tool(() => {
-    expect run_command("", input) == CommandResult {
-      exit_code: 1,
-      stdout: "{good_sheet}\n{good_sheet}",
-      stderr: "<stdin>:4:2: this isn't UTF-8 text\n  M\u{fffd}ller*: 1\n   ^\n",
-    }
-  })
+  expect run_tool("", input) == CommandResult {
+    exit_code: 1,
+    stdout: "{good_sheet}\n{good_sheet}",
+    stderr: "<stdin>:4:2: this isn't UTF-8 text\n  M\u{fffd}ller*: 1\n   ^\n",
+  }
 }
 
-test "a message keeps its direction marks on the way to standard error" with scenarios {
-  with_tool(() => {
-    expect run_command("", input: "קטר*: 9\nB: 0").stderr.lines()[1] == "  \u{200e}קטר\u{200e}*: 9"
-  })
+test "a message keeps its direction marks on the way to standard error" {
+  expect run_tool("", input: "קטר*: 9\nB: 0").stderr.lines()[1] == "  \u{200e}קטר\u{200e}*: 9"
 }
 
-test "a file's standings are printed in place of its sheets" with scenarios {
+test "a file's standings are printed in place of its sheets" {
   input = """
     # Week 1
     Red Rocks*: 0 2 0 0 0 1 X X
@@ -227,13 +222,11 @@ test "a file's standings are printed in place of its sheets" with scenarios {
        2  Red Rocks   2  0  1  1    1   6  10       0       0     33%
 
     """
-  with_tool(() => {
-    scenarios.write_file("league.txt", input)
-    expect run_command("--standings league.txt") == CommandResult { stdout }
-  })
+  expect run_tool("--standings league.txt", files: [("league.txt", input)])
+    == CommandResult { stdout }
 }
 
-test "a sheet ends by saying who forfeited" with scenarios {
+test "a sheet ends by saying who forfeited" {
   input = """
     Red*: 2 0 3 X F
     Blue: 0 1 0 X
@@ -268,10 +261,10 @@ test "a sheet ends by saying who forfeited" with scenarios {
     Di forfeited
 
     """
-  with_tool(() => { expect run_command("", input) == CommandResult { stdout } })
+  expect run_tool("", input) == CommandResult { stdout }
 }
 
-test "a tie is broken again among the teams that are still level" with scenarios {
+test "a tie is broken again among the teams that are still level" {
   input = """
     Di*: 1
     Cy: 0
@@ -308,12 +301,10 @@ test "a tie is broken again among the teams that are still level" with scenarios
        5  Ed     2  0  2  0    0   0   7       0       1       -
 
     """
-  with_tool(() => {
-    expect run_command("--standings", input) == CommandResult { stdout }
-  })
+  expect run_tool("--standings", input) == CommandResult { stdout }
 }
 
-test "teams that beat each other in a circle share a rank" with scenarios {
+test "teams that beat each other in a circle share a rank" {
   input = """
     北見*: 2
     amy: 0
@@ -341,12 +332,10 @@ test "teams that beat each other in a circle share a rank" with scenarios {
        5  Ann         2  0  1  1    1   3   0       0       0    100%
 
     """
-  with_tool(() => {
-    expect run_command("--standings", input) == CommandResult { stdout }
-  })
+  expect run_tool("--standings", input) == CommandResult { stdout }
 }
 
-test "a table counts steals and forces, and rounds a half percent up" with scenarios {
+test "a table counts steals and forces, and rounds a half percent up" {
   input = """
     Red*: 0 0 2 0 1 0 1 0 0 0 0 0 1 X
     Blue: 0 0 0 2 0 2 0 1 1 1 1 1 0 X
@@ -359,12 +348,10 @@ test "a table counts steals and forces, and rounds a half percent up" with scena
        2  Red    1  0  1  0    0   5   9       0       1     13%
 
     """
-  with_tool(() => {
-    expect run_command("--standings", input) == CommandResult { stdout }
-  })
+  expect run_tool("--standings", input) == CommandResult { stdout }
 }
 
-test "two forfeits are refused, but a sheet may be all X with one name twice" with scenarios {
+test "two forfeits are refused, but a sheet may be all X with one name twice" {
   input = """
     Red*: 1 X F
     Blue: 0 X F
@@ -381,14 +368,12 @@ test "two forfeits are refused, but a sheet may be all X with one name twice" wi
     * hammer   X not played
 
     """
-  with_tool(() => {
-    outcome = run_command("", input)
-    expect outcome.exit_code == 1 and outcome.stdout == stdout
-    expect outcome.stderr.starts_with("<stdin>:2:11: both teams have an F")
-  })
+  outcome = run_tool("", input)
+  expect outcome.exit_code == 1 and outcome.stdout == stdout
+  expect outcome.stderr.starts_with("<stdin>:2:11: both teams have an F")
 }
 
-test "there's no table if a game can't be counted, or there are none" with scenarios {
+test "there's no table if a game can't be counted, or there are none" {
   (input, message) = each(
     ("Red*: 1 0\nBlue: 0 2\n\nRed  Rocks*: 1 0\nRed Rocks: 0 2\n", "<stdin>:5:1: both teams"),
     ("Ann*: 1 0\nBob: 0 2\n\nRed Rocks*: 1 0\nRED  rocks: 0 2\n", "<stdin>:5:1: both teams"),
@@ -396,14 +381,12 @@ test "there's no table if a game can't be counted, or there are none" with scena
     ("Red*: X X\nBlue: X X\n\nAnn*: 1 0\nBob: 0 2\n", "<stdin>:1:7: no end was played"),
     ("\n", "linescore: the input has no games\n"),
   )
-  with_tool(() => {
-    outcome = run_command("--standings", input)
-    expect outcome.exit_code == 1 and outcome.stdout == ""
-    expect outcome.stderr.starts_with(message)
-  })
+  outcome = run_tool("--standings", input)
+  expect outcome.exit_code == 1 and outcome.stdout == ""
+  expect outcome.stderr.starts_with(message)
 }
 
-test "a sheet shows its names as they were typed, and Ann may play ANN" with scenarios {
+test "a sheet shows its names as they were typed, and Ann may play ANN" {
   stdout = """
     End |  1   2  | Total
     ----+---------+------
@@ -419,13 +402,11 @@ test "a sheet shows its names as they were typed, and Ann may play ANN" with sce
     ann forfeited
 
     """
-  with_tool(() => {
-    expect run_command("", input: "Ann*: 1 0\nANN: 0 2\n\nann: X F\nAnn: X\n")
-      == CommandResult { stdout }
-  })
+  expect run_tool("", input: "Ann*: 1 0\nANN: 0 2\n\nann: X F\nAnn: X\n")
+    == CommandResult { stdout }
 }
 
-test "a slip in capitals doesn't add a team" with scenarios {
+test "a slip in capitals doesn't add a team" {
   input = """
     # Week 1
     Macdonald*: 2 0 0 1 0 3 X X
@@ -448,13 +429,11 @@ test "a slip in capitals doesn't add a team" with scenarios {
        3  Patel       2  0  2  0    0   3   8       1       2      0%
 
     """
-  with_tool(() => {
-    scenarios.write_file("league.txt", input)
-    expect run_command("--standings league.txt") == CommandResult { stdout }
-  })
+  expect run_tool("--standings league.txt", files: [("league.txt", input)])
+    == CommandResult { stdout }
 }
 
-test "capitals are ignored letter for letter, in any alphabet" with scenarios {
+test "capitals are ignored letter for letter, in any alphabet" {
   input = """
     Müller*: 2 0
     Muller: 0 1
@@ -485,12 +464,10 @@ test "capitals are ignored letter for letter, in any alphabet" with scenarios {
        5  Muller   2  0  1  1    1   1   2       0       0      0%
 
     """
-  with_tool(() => {
-    expect run_command("--standings", input) == CommandResult { stdout }
-  })
+  expect run_tool("--standings", input) == CommandResult { stdout }
 }
 
-test "spellings are counted once their spaces are tidied, and in forfeits too" with scenarios {
+test "spellings are counted once their spaces are tidied, and in forfeits too" {
   input = """
     RED  ROCKS: X
     Ann: X F
@@ -517,12 +494,10 @@ test "spellings are counted once their spaces are tidied, and in forfeits too" w
        4  Cy          2  0  2  0    0   0   5       0       1       -
 
     """
-  with_tool(() => {
-    expect run_command("--standings", input) == CommandResult { stdout }
-  })
+  expect run_tool("--standings", input) == CommandResult { stdout }
 }
 
-test "teams that share a rank are listed by the names shown" with scenarios {
+test "teams that share a rank are listed by the names shown" {
   input = """
     De Vries*: 1
     zed: 0
@@ -550,12 +525,10 @@ test "teams that share a rank are listed by the names shown" with scenarios {
        5  Ed         1  0  1  0    0   0   1       0       1       -
 
     """
-  with_tool(() => {
-    expect run_command("--standings", input) == CommandResult { stdout }
-  })
+  expect run_tool("--standings", input) == CommandResult { stdout }
 }
 
-test "a capital settles which of two equally common spellings is shown" with scenarios {
+test "a capital settles which of two equally common spellings is shown" {
   input = """
     北見*: 2
     ann: 0
@@ -582,12 +555,10 @@ test "a capital settles which of two equally common spellings is shown" with sce
        4  北見        2  1  1  0    2   2   1       0       1    100%
 
     """
-  with_tool(() => {
-    expect run_command("--standings", input) == CommandResult { stdout }
-  })
+  expect run_tool("--standings", input) == CommandResult { stdout }
 }
 
-test "the kind of apostrophe and an accent's encoding don't add a team" with scenarios {
+test "the kind of apostrophe and an accent's encoding don't add a team" {
   input = """
     O’Neil*: 2 0
     Müller: 0 1
@@ -614,21 +585,17 @@ test "the kind of apostrophe and an accent's encoding don't add a team" with sce
        3  ONeil    1  0  1  0    0   0   2       0       0       -
 
     """
-  with_tool(() => {
-    expect run_command("--standings", input) == CommandResult { stdout }
-  })
+  expect run_tool("--standings", input) == CommandResult { stdout }
 }
 
-test "a team can't play itself under another apostrophe or encoding" with scenarios {
+test "a team can't play itself under another apostrophe or encoding" {
   input = "Ann*: 1\nBob: 0\n\nRock 'n' Café*: 1 0\nrock ‘n’ cafe\u{301}: 0 2\n"
-  with_tool(() => {
-    outcome = run_command("--standings", input)
-    expect outcome.exit_code == 1 and outcome.stdout == ""
-    expect outcome.stderr.starts_with("<stdin>:5:1: both teams have the same name")
-  })
+  outcome = run_tool("--standings", input)
+  expect outcome.exit_code == 1 and outcome.stdout == ""
+  expect outcome.stderr.starts_with("<stdin>:5:1: both teams have the same name")
 }
 
-test "an invisible character doesn't add a team" with scenarios {
+test "an invisible character doesn't add a team" {
   input = """
     חיפה 2*: 2 0
     Ann\u{200b}: 0 1
@@ -648,12 +615,10 @@ test "an invisible character doesn't add a team" with scenarios {
        3  Red Rocks   2  0  2  0    0   0   4       0       1       -
 
     """
-  with_tool(() => {
-    expect run_command("--standings", input) == CommandResult { stdout }
-  })
+  expect run_tool("--standings", input) == CommandResult { stdout }
 }
 
-test "a sheet drops invisible characters, and a name needs more than those" with scenarios {
+test "a sheet drops invisible characters, and a name needs more than those" {
   input = """
     # Week\u{200e} 3
     \u{200f}O’Neil \u{200b}*: 1 0
@@ -672,22 +637,18 @@ test "a sheet drops invisible characters, and a name needs more than those" with
     * hammer
 
     """
-  with_tool(() => {
-    outcome = run_command("", input)
-    expect outcome.exit_code == 1 and outcome.stdout == stdout
-    expect outcome.stderr.starts_with("<stdin>:6:1: the team has no name\n")
-  })
+  outcome = run_tool("", input)
+  expect outcome.exit_code == 1 and outcome.stdout == stdout
+  expect outcome.stderr.starts_with("<stdin>:6:1: the team has no name\n")
 }
 
-test "a doubled colon is refused, and doesn't make a team" with scenarios {
-  with_tool(() => {
-    outcome = run_command("--standings", input: "Ann*: 2\nCy: 0\n\nAnn:: 1 0\nBob*: 0 0\n")
-    expect outcome.exit_code == 1 and outcome.stdout == ""
-    expect outcome.stderr.starts_with("<stdin>:4:4: ")
-  })
+test "a doubled colon is refused, and doesn't make a team" {
+  outcome = run_tool("--standings", input: "Ann*: 2\nCy: 0\n\nAnn:: 1 0\nBob*: 0 0\n")
+  expect outcome.exit_code == 1 and outcome.stdout == ""
+  expect outcome.stderr.starts_with("<stdin>:4:4: ")
 }
 
-test "a name may have a colon inside it, but not at its end" with scenarios {
+test "a name may have a colon inside it, but not at its end" {
   input = "Club 2: B*: 1 0\nBob: 0 2\n\nBob: 0 1\nA\u{200b}nn: *: 1 Q\n"
   stdout = """
     End       |  1   2  | Total
@@ -703,12 +664,10 @@ test "a name may have a colon inside it, but not at its end" with scenarios {
          ^
 
     """
-  with_tool(() => {
-    expect run_command("", input) == CommandResult { exit_code: 1, stdout, stderr }
-  })
+  expect run_tool("", input) == CommandResult { exit_code: 1, stdout, stderr }
 }
 
-test "a sheet has no marks inside a right-to-left name with a number or a colon" with scenarios {
+test "a sheet has no marks inside a right-to-left name with a number or a colon" {
   input = "نادي 6 أكتوبر*: 2 0 1\nBob: 0 1 0\n\nמכבי: חיפה*: 1 X\nחיפה 2: 0 X F\n"
   stdout = """
     End           |  1   2   3  | Total
@@ -725,14 +684,11 @@ test "a sheet has no marks inside a right-to-left name with a number or a colon"
     \u{200e}חיפה 2\u{200e} forfeited
 
     """
-  with_tool(() => { expect run_command("", input) == CommandResult { stdout } })
+  expect run_tool("", input) == CommandResult { stdout }
 }
 
-test "a message has no marks inside a right-to-left name" with scenarios {
-  with_tool(() => {
-    outcome = run_command("", input: "Bob*: 2 1\nמכבי 2 חיפה: 0 1\n")
-    expect outcome.exit_code == 1 and outcome.stdout == ""
-    expect outcome.stderr.lines()[1..]
-      == ["  \u{200e}מכבי 2 חיפה\u{200e}: 0 1", "{" ".repeat(17)}^"]
-  })
+test "a message has no marks inside a right-to-left name" {
+  outcome = run_tool("", input: "Bob*: 2 1\nמכבי 2 חיפה: 0 1\n")
+  expect outcome.exit_code == 1 and outcome.stdout == ""
+  expect outcome.stderr.lines()[1..] == ["  \u{200e}מכבי 2 חיפה\u{200e}: 0 1", "{" ".repeat(17)}^"]
 }
