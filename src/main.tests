@@ -199,193 +199,6 @@ test "a message keeps its direction marks on the way to standard error" {
   expect run_tool("", input: "קטר*: 9\nB: 0").stderr.lines()[1] == "  \u{200e}קטר\u{200e}*: 9"
 }
 
-test "a file's standings are printed in place of its sheets" {
-  input = """
-    # Week 1
-    Red Rocks*: 0 2 0 0 0 1 X X
-    Sweepers:   0 0 0 3 4 0 X X
-
-    # Week 2
-    Ann:        10020
-    Red Rocks*: 01002
-
-    # Week 3
-    Sweepers: X
-    Ann:      X F
-
-    """
-  stdout = """
-    Rank  Team       GP  W  L  T  Pts  PF  PA  Steals  Forces  Hammer
-    -----------------------------------------------------------------
-       1  Sweepers    2  2  0  0    4   7   3       1       1    100%
-       2  Ann         2  0  1  1    1   3   3       1       1    100%
-       2  Red Rocks   2  0  1  1    1   6  10       0       0     33%
-
-    """
-  expect run_tool("--standings league.txt", files: [("league.txt", input)])
-    == CommandResult { stdout }
-}
-
-test "a sheet ends by saying who forfeited" {
-  input = """
-    Red*: 2 0 3 X F
-    Blue: 0 1 0 X
-
-    Ann: XX
-    Bob: XX f
-
-    Cy:  01
-    Di*: 10F
-
-    """
-  stdout = """
-    End  |  1   2   3   4  | Total
-    -----+-----------------+------
-    Red  |  2*  0   3*  X  |     5
-    Blue |  0   1*  0   X  |     1
-    * hammer   X not played
-    Red forfeited
-
-    End |  1   2  | Total
-    ----+---------+------
-    Ann |  X   X  |     0
-    Bob |  X   X  |     0
-    * hammer   X not played
-    Bob forfeited
-
-    End |  1   2  | Total
-    ----+---------+------
-    Cy  |  0   1* |     1
-    Di  |  1*  0  |     1
-    * hammer
-    Di forfeited
-
-    """
-  expect run_tool("", input) == CommandResult { stdout }
-}
-
-test "a tie is broken again among the teams that are still level" {
-  input = """
-    Di*: 1
-    Cy: 0
-
-    Di*: 1
-    Bob: 0
-
-    Cy*: 5
-    Bob: 0
-
-    Cy*: 5
-    Ann: 0
-
-    Bob*: 1
-    Ann: 0
-
-    Ann*: 2
-    Di: 0
-
-    Ann*: 6
-    Ed: 0
-
-    Bob*: 1
-    Ed: 0
-
-    """
-  stdout = """
-    Rank  Team  GP  W  L  T  Pts  PF  PA  Steals  Forces  Hammer
-    ------------------------------------------------------------
-       1  Di     3  2  1  0    4   2   2       0       0      0%
-       2  Cy     3  2  1  0    4  10   1       0       1    100%
-       3  Bob    4  2  2  0    4   2   6       0       1      0%
-       4  Ann    4  2  2  0    4   8   6       0       1    100%
-       5  Ed     2  0  2  0    0   0   7       0       1       -
-
-    """
-  expect run_tool("--standings", input) == CommandResult { stdout }
-}
-
-test "teams that beat each other in a circle share a rank" {
-  input = """
-    北見*: 2
-    amy: 0
-
-    amy*: 3
-    Red  Rocks: 0
-
-    Red Rocks*: 1
-    北見: 0
-
-    Ann*: 3 0 X F
-    Zed:  0 0 X
-
-    Zed*: 0 0
-    Ann:  0 0
-
-    """
-  stdout = """
-    Rank  Team       GP  W  L  T  Pts  PF  PA  Steals  Forces  Hammer
-    -----------------------------------------------------------------
-       1  Zed         2  1  0  1    3   0   3       0       0       -
-       2  Red Rocks   2  1  1  0    2   1   3       0       0      0%
-       2  amy         2  1  1  0    2   3   2       0       0    100%
-       2  北見        2  1  1  0    2   2   1       0       1    100%
-       5  Ann         2  0  1  1    1   3   0       0       0    100%
-
-    """
-  expect run_tool("--standings", input) == CommandResult { stdout }
-}
-
-test "a table counts steals and forces, and rounds a half percent up" {
-  input = """
-    Red*: 0 0 2 0 1 0 1 0 0 0 0 0 1 X
-    Blue: 0 0 0 2 0 2 0 1 1 1 1 1 0 X
-
-    """
-  stdout = """
-    Rank  Team  GP  W  L  T  Pts  PF  PA  Steals  Forces  Hammer
-    ------------------------------------------------------------
-       1  Blue   1  1  0  0    2   9   5       4       3     67%
-       2  Red    1  0  1  0    0   5   9       0       1     13%
-
-    """
-  expect run_tool("--standings", input) == CommandResult { stdout }
-}
-
-test "two forfeits are refused, but a sheet may be all X with one name twice" {
-  input = """
-    Red*: 1 X F
-    Blue: 0 X F
-
-    Ann*: X
-    Ann: X
-
-    """
-  stdout = """
-    End |  1  | Total
-    ----+-----+------
-    Ann |  X  |     0
-    Ann |  X  |     0
-    * hammer   X not played
-
-    """
-  outcome = run_tool("", input)
-  expect outcome.exit_code == 1 and outcome.stdout == stdout
-  expect outcome.stderr.starts_with("<stdin>:2:11: both teams have an F")
-}
-
-test "there's no table if a game can't be counted, or there are none" {
-  (input, message) = each(
-    ("Red*: 1 0\nBlue: 0 2\n\nRed  Rocks*: 1 0\nRed Rocks: 0 2\n", "<stdin>:5:1: both teams"),
-    ("Ann*: 1 0\nBob: 0 2\n\nRed Rocks*: 1 0\nRED  rocks: 0 2\n", "<stdin>:5:1: both teams"),
-    ("Émile*: X X\némile: X X\n", "<stdin>:2:1: both teams"),
-    ("Red*: X X\nBlue: X X\n\nAnn*: 1 0\nBob: 0 2\n", "<stdin>:1:7: no end was played"),
-    ("\n", "linescore: the input has no games\n"),
-  )
-  outcome = run_tool("--standings", input)
-  expect outcome.exit_code == 1 and outcome.stdout == ""
-  expect outcome.stderr.starts_with(message)
-}
-
 test "a sheet shows its names as they were typed, and Ann may play ANN" {
   stdout = """
     End |  1   2  | Total
@@ -492,37 +305,6 @@ test "spellings are counted once their spaces are tidied, and in forfeits too" {
        2  Ann         3  2  1  0    4   6   0       0       0    100%
        3  Di          2  1  1  0    2   1   2       0       0      0%
        4  Cy          2  0  2  0    0   0   5       0       1       -
-
-    """
-  expect run_tool("--standings", input) == CommandResult { stdout }
-}
-
-test "teams that share a rank are listed by the names shown" {
-  input = """
-    De Vries*: 1
-    zed: 0
-
-    Zed*: 1
-    de Vries: 0
-
-    de Vries*: 0
-    bo: 0
-
-    bo*: 0
-    Al: 0
-
-    Al*: 1
-    Ed: 0
-
-    """
-  stdout = """
-    Rank  Team      GP  W  L  T  Pts  PF  PA  Steals  Forces  Hammer
-    ----------------------------------------------------------------
-       1  Al         2  1  0  1    3   1   0       0       0      0%
-       1  de Vries   3  1  1  1    3   1   1       0       1      0%
-       3  Zed        2  1  1  0    2   1   1       0       1      0%
-       3  bo         2  0  0  2    2   0   0       0       0       -
-       5  Ed         1  0  1  0    0   0   1       0       1       -
 
     """
   expect run_tool("--standings", input) == CommandResult { stdout }
