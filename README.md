@@ -180,11 +180,11 @@ to print. The rest is only tested:
 - The choice of a file or standard input, the exit code for a wrong command line, and the choice
   between 3 and 141.
 
-The tests compare the exact text of sheets and messages with a separate model, src/model.tests. They
+The tests compare the exact text of sheets and messages with a separate model, src/tests/support/sheet_model.tests. They
 try every game of up to three ends made of 0, 2, 9 and X, longer games at random, one of over 1,000
 ends, and whole files with titles, awkward names and mistakes. They also try names and titles at
 random, and damaged and very large input.
 
-The standings of random leagues, with slips in capitals, are compared with src/league_model.tests,
+The standings of random leagues, with slips in capitals, are compared with src/tests/support/league_model.tests,
 which counts them from the printed sheets. src/names.tests follows names from the typed text to the
 output, with accents, apostrophes, invisible characters, stray colons and right-to-left text.

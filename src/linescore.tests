@@ -1,4 +1,4 @@
-import ./rows { marks }
+import ./tests/support/compact_marks { marks }
 
 fn game(top: Str, bottom: Str) -> Linescore { Linescore.new(marks(top), marks(bottom)) }
 

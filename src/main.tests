@@ -1,6 +1,6 @@
 // Tests the command itself, by running the real main on a simulated machine.
 import server/scenarios { CommandResult, run_command, start_command }
-import ./model { Gap, Name, Team, Title, Typed }
+import ./tests/support/sheet_model { Gap, Name, Team, Title, Typed }
 
 with scenarios
 

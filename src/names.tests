@@ -1,6 +1,6 @@
 // Follows names from the text that's typed to the text that's printed.
 import unicode
-import ./model
+import ./tests/support/sheet_model
 import ./report
 
 // Each row has ways to type one thing, with spaces between them. No two rows are the same thing,
@@ -97,7 +97,10 @@ data Pasted { hidden: u8?, piece: Piece? }
 fn with_hidden(parts: [Pasted]) -> Text {
   var text = ""
   for part in parts {
-    if part.hidden is some(n) { text.push_char(model.dropped[Int(n) % model.dropped.size]) }
+    if part.hidden is some(n) {
+      text.push_char(sheet_model.dropped[Int(n) % sheet_model.dropped.size])
+    }
+
     if part.piece is some(piece) { text.add(piece.text) }
   }
 
@@ -124,7 +127,7 @@ test "invisible characters in a name change no sheet, table or refusal" (parts: 
 }
 
 test "each invisible character is dropped from a title, even before its #" {
-  c = each(model.dropped)
+  c = each(sheet_model.dropped)
   check_same_output("{c} {c}#{c} Week {c} 3{c}\nA*: 1\nB: 0", "# Week 3\nA*: 1\nB: 0")
   check_same_output("{c}# Draw 19:30\nA*: 0 1", "# Draw 19:30\nA*: 0 1")
 }

@@ -1,4 +1,4 @@
-import ./rows { marks }
+import ./tests/support/compact_marks { marks }
 
 fn read_text(text: Str) -> Game { read_game(source.paragraphs(text)[0]) }
 

@@ -3,8 +3,8 @@ import printf
 import random
 import unicode
 import ./direction
-import ./league_model
-import ./model { Gap, Team, Title, Typed }
+import ./tests/support/league_model
+import ./tests/support/sheet_model { Gap, Team, Title, Typed }
 
 fn check_against_model(typed: Typed) {
   converted = convert(typed.lines().join("\n"))
@@ -80,8 +80,8 @@ test "each score stays under its end's number as the numbers gain digits" {
 }
 
 test "every pair of names matches the model, on a sheet and in a message" {
-  for top_name in model.Name.all {
-    for bottom_name in model.Name.all {
+  for top_name in sheet_model.Name.all {
+    for bottom_name in sheet_model.Name.all {
       for (top, bottom) in [("10x", "02X"), ("19", "00"), ("12", "01")] {
         check_against_model(Typed {
           top: Team { name: top_name, has_star: false, gap: :tab, marks: top },
@@ -196,7 +196,7 @@ fn plain_text(drawn: Str) -> Text {
 fn tidied(text: Str) -> Text {
   var shown = "", is_after_space = false
   for c in text.chars {
-    if model.dropped.has(c) { continue }
+    if sheet_model.dropped.has(c) { continue }
     if not c.is_space() {
       if is_after_space and not shown.is_empty() { shown.push(' ') }
       shown.push_char(if c.is_unsafe_to_print() { '\u{fffd}' } else { c })

@@ -1,5 +1,5 @@
 import ./linescore { Linescore }
-import ./rows { marks }
+import ./tests/support/compact_marks { marks }
 
 fn sheet(top_name: Str, top: Str, bottom_name: Str, bottom: Str, first_hammer: Side) -> Text {
   score = Linescore.new(marks(top), marks(bottom))

@@ -1,4 +1,4 @@
-import ./rows { marks }
+import ./tests/support/compact_marks { marks }
 
 test "a line gives its name, its star, its marks and where they are" {
   expect parse("Red*: 0 2 X") == TeamLine {

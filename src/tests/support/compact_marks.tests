@@ -1,5 +1,5 @@
-// A helper that several tests share.
-import ./linescore { Mark }
+// Lets a test write a team's marks as compact text.
+import ../../linescore { Mark }
 
 // Reads a row such as "201X", which has one character for each end.
 pub fn marks(row: Str) -> List<Mark> {

@@ -1,5 +1,7 @@
-// A plain model of the whole tool, from the text that's typed to the text that's printed. It's
-// written from SPEC.md, NOTES.md and README.md, and calls none of the real code.
+// A plain model of one game, from the text that's typed to its sheet or its message. It's written
+// from SPEC.md, NOTES.md and README.md, and calls none of the real code. It knows only the names
+// and titles in the tables below, none of which is right-to-left. The standings are in
+// league_model.
 
 // These are left out of a name or a title.
 pub const dropped: List<Char> = [
