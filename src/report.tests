@@ -4,6 +4,7 @@ import random
 import unicode
 import ./direction
 import ./tests/support/league_model
+import ./tests/support/outcomes { Conceded, Outcome }
 import ./tests/support/sheet_model { Gap, Team, Title, Typed }
 
 fn check_against_model(typed: Typed) {
@@ -57,19 +58,13 @@ test "every short game matches the model, whichever teams have a star or an F" {
   }
 }
 
-type Stones = Int where 1 <= it <= 8
-type Outcome = blank | top(Stones) | bottom(Stones)
-type Conceded = Int where 0 <= it <= 10
-
 test "longer games match the model" (
   title: Title?,
   ends: List<Outcome>,
   conceded: Conceded,
   top_starts: Bool,
 ) {
-  top = ends.map(end => if end is :top(n) { "{n}" } else { "0" }).join("") + "X".repeat(conceded)
-  bottom =
-    ends.map(end => if end is :bottom(n) { "{n}" } else { "0" }).join("") + "X".repeat(conceded)
+  (top, bottom) = outcomes.marks(ends, conceded)
   check_against_model(game(title, top, bottom, top_starts, :space))
 }
 
