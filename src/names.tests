@@ -1,6 +1,7 @@
 // Follows names from the text that's typed to the text that's printed.
 import unicode
-import ./tests/support/sheet_model
+import ./tests/support/names { Piece, joined, rows_for }
+import ./tests/support/tidy_model
 import ./report
 
 // Each row has ways to type one thing, with spaces between them. No two rows are the same thing,
@@ -33,13 +34,6 @@ fn Keystroke.text(self) -> Text {
 }
 
 fn typed(keys: [Keystroke]) -> Text { "N" + keys.map(key => key.text()).join("") }
-
-// The table's rows, for a season in which each of these names beats Zed once.
-fn rows_for(names: [Text]) -> List<Text> {
-  converted = report.tabulate(names.map(name => "{name}*: 2\nZed: 0\n").join("\n"))
-  expect converted.refusals.is_empty()
-  converted.sheets[0].lines()[2..].map(line => copy line)
-}
 
 // Also checks that a game between the two names is refused exactly when they get one row.
 fn are_one_team(a: Text, b: Text) -> Bool {
@@ -77,20 +71,6 @@ test "every character is the same team when it's decomposed, and when its case i
   }
 }
 
-table Piece | text: Str {
-  latin     | "Red"
-  hebrew    | "חיפה"
-  arabic    | "نادي"
-  number    | "6"
-  space     | " "
-  no_break  | "\u{a0}"
-  colon     | ":"
-  hash      | "#"
-  bracket   | ")"
-  accent    | "\u{301}"
-  joiner    | "\u{200d}"
-}
-
 // A piece of a name, and the invisible character that comes before it, if there is one.
 data Pasted { hidden: u8?, piece: Piece? }
 
@@ -98,7 +78,7 @@ fn with_hidden(parts: [Pasted]) -> Text {
   var text = ""
   for part in parts {
     if part.hidden is some(n) {
-      text.push_char(sheet_model.dropped[Int(n) % sheet_model.dropped.size])
+      text.push_char(tidy_model.dropped[Int(n) % tidy_model.dropped.size])
     }
 
     if part.piece is some(piece) { text.add(piece.text) }
@@ -127,7 +107,7 @@ test "invisible characters in a name change no sheet, table or refusal" (parts: 
 }
 
 test "each invisible character is dropped from a title, even before its #" {
-  c = each(sheet_model.dropped)
+  c = each(tidy_model.dropped)
   check_same_output("{c} {c}#{c} Week {c} 3{c}\nA*: 1\nB: 0", "# Week 3\nA*: 1\nB: 0")
   check_same_output("{c}# Draw 19:30\nA*: 0 1", "# Draw 19:30\nA*: 0 1")
 }
@@ -170,8 +150,7 @@ fn marked(name: Str) -> Text { "\u{200e}{name}\u{200e}" }
 
 // A tidy name that has right-to-left text among any other pieces.
 fn mixed_name(before: [Piece], after: [Piece]) -> Text {
-  pieces = before + [Piece.hebrew] + after
-  name = pieces.map(piece => piece.text).join("")
+  name = joined((before + [Piece.hebrew] + after).filter(piece => piece != :override))
   unicode.words(unicode.trim_where(name, c => c.is_space() or c is '#' | ':')).join(" ")
 }
 

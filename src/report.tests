@@ -4,8 +4,10 @@ import random
 import unicode
 import ./direction
 import ./tests/support/league_model
+import ./tests/support/names { Piece, joined }
 import ./tests/support/outcomes { Conceded, Outcome }
 import ./tests/support/sheet_model { Gap, Team, Title, Typed }
+import ./tests/support/tidy_model { tidied }
 
 fn check_against_model(typed: Typed) {
   converted = convert(typed.lines().join("\n"))
@@ -161,19 +163,8 @@ test "no right-to-left letter changes the order of the numbers after a name" {
   }
 }
 
-table Piece | text: Str {
-  hebrew    | "קטר"
-  arabic    | "قَطَر"
-  latin     | "Red"
-  number    | "2"
-  space     | " "
-  colon     | ":"
-  bracket   | ")"
-  override  | "\u{202e}"
-}
-
 test "no mix of directions changes the order of the numbers after a name" (pieces: List<Piece>) {
-  check_order(pieces.map(piece => piece.text).join(""))
+  check_order(joined(pieces))
 }
 
 // Leaves out what the notation reserves, and the text that the tests of direction cover.
@@ -185,22 +176,6 @@ fn plain_text(drawn: Str) -> Text {
   }
 
   text
-}
-
-// Goes a character at a time, where the real code splits the text into words.
-fn tidied(text: Str) -> Text {
-  var shown = "", is_after_space = false
-  for c in text.chars {
-    if sheet_model.dropped.has(c) { continue }
-    if not c.is_space() {
-      if is_after_space and not shown.is_empty() { shown.push(' ') }
-      shown.push_char(if c.is_unsafe_to_print() { '\u{fffd}' } else { c })
-    }
-
-    is_after_space = c.is_space()
-  }
-
-  shown
 }
 
 fn check_shown_in_full(title: Str, top_name: Str, bottom_name: Str) {

@@ -3,12 +3,6 @@
 // and titles in the tables below, none of which is right-to-left. The standings are in
 // league_model.
 
-// These are left out of a name or a title.
-pub const dropped: List<Char> = [
-  '\u{ad}', '\u{61c}', '\u{200b}', '\u{200e}', '\u{200f}', '\u{202a}', '\u{202b}', '\u{202c}',
-  '\u{202d}', '\u{202e}', '\u{2060}', '\u{2066}', '\u{2067}', '\u{2068}', '\u{2069}', '\u{feff}',
-]
-
 pub table Name  | typed: Str               | shown: Str {
   plain         | "Red"                    | "Red"
   short         | "B"                      | "B"
