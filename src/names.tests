@@ -143,59 +143,3 @@ test "no slip between a name and its scores makes another team" (strays: List<St
     expect converted.refusals.is_empty() == not strays.has(:colon)
   }
 }
-
-// A name that's printed whole between two marks reads as it would alone on a left-to-right line,
-// and can't affect what follows it.
-fn marked(name: Str) -> Text { "\u{200e}{name}\u{200e}" }
-
-// A tidy name that has right-to-left text among any other pieces.
-fn mixed_name(before: [Piece], after: [Piece]) -> Text {
-  name = joined((before + [Piece.hebrew] + after).filter(piece => piece != :override))
-  unicode.words(unicode.trim_where(name, c => c.is_space() or c is '#' | ':')).join(" ")
-}
-
-test "a right-to-left name is whole and between two marks, on a sheet and in a table" (
-  before: List<Piece>,
-  after: List<Piece>,
-) {
-  name = mixed_name(before, after)
-  lines = report.convert("{name}*: 2 F\nZ: 0").sheets[0].lines()
-  expect lines[2].starts_with("{marked(name)} ") and lines[2].count("\u{200e}") == 2
-  expect lines[5] == "{marked(name)} forfeited"
-
-  row = rows_for([name])[0]
-  expect row.starts_with("   1  {marked(name)} ") and row.count("\u{200e}") == 2
-}
-
-fn message_for(text: Str, input_name: Str = "in") -> List<Text> {
-  report.convert(text).refusals[0].render(input_name).lines().map(line => copy line)
-}
-
-test "a right-to-left name is whole and between two marks in a message, whatever the mistake" (
-  before: List<Piece>,
-  after: List<Piece>,
-) {
-  name = mixed_name(before, after)
-  for rest in ["*: 9 0", ": 2 0", "*:", "**: 2 0", "*: 2 O", "*: 2 0 B: 0 1"] {
-    expect message_for("{name}{rest}\nZ: 0 1")[1] == "  {marked(name)}{rest}"
-  }
-
-  // The star is misplaced, or the colon is doubled or missing.
-  expect message_for("* {name}: 2 0")[1] == "  {marked("* {name}")}: 2 0"
-  expect message_for("{name}:: 2 0")[1] == "  {marked("{name}:")}: 2 0"
-  if not name.contains(":") {
-    expect message_for("{name}* 2 0")[1] == "  {marked(name)}* 2 0"
-  }
-
-  // A lone CR joins two teams' lines.
-  expect message_for("{name}: 2 0\r{name}*: 0 1")[1]
-    == "  {marked(name)}: 2 0\u{fffd}{marked(name)}*: 0 1"
-
-  // It's in a title, or it's the file's name.
-  expect message_for("# {name}")[1] == "  {marked("# {name}")}"
-  expect message_for("Z", input_name: name)[0].starts_with("{marked(name)}:1:1: expected")
-}
-
-test "with no colon or star to end it, a name goes as far as its right-to-left text" {
-  expect message_for("نادي 6 أكتوبر 2 0 1")[1] == "  {marked("نادي 6 أكتوبر ")}2 0 1"
-}

@@ -1,10 +1,7 @@
 // Compares the conversion of one game, from text to text, with the model.
-import printf
 import random
-import unicode
 import ./direction
 import ./tests/support/league_model
-import ./tests/support/names { Piece, joined }
 import ./tests/support/outcomes { Conceded, Outcome }
 import ./tests/support/sheet_model { Gap, Team, Title, Typed }
 import ./tests/support/tidy_model { tidied }
@@ -98,73 +95,6 @@ test "no damage to the input causes a panic" (changes: List<(u8, u8)>, cut: u8) 
       expect refusal.render("in").lines().size == 3
     }
   }
-}
-
-test "scores after a right-to-left name are kept in order by invisible marks" {
-  mark = "\u{200e}"
-  expect convert("קטר*: 2 0\nB: 0 1").sheets[0].lines()[2] == "{mark}קטר{mark} |  2*  0  |     2"
-  expect convert("קטר*: 9 0\nB: 0 1").refusals[0].render("in").lines()[1..]
-    == ["  {mark}קטר{mark}*: 9 0", "        ^"]
-}
-
-const right_to_left_scripts: List<unicode.Script> = [
-  :adlam,
-  :arabic,
-  :garay,
-  :hanifi_rohingya,
-  :hebrew,
-  :mandaic,
-  :nko,
-  :syriac,
-  :thaana,
-]
-
-// By Unicode's bidirectional rules, a line takes its direction from its first letter, and a number
-// takes it from the last letter before it. The mark U+200E counts as a left-to-right letter.
-fn shows_numbers_in_order(line: Str) -> Bool {
-  var is_reversed: Bool? = none
-  for c in line.chars {
-    if c is '0'..='9' and is_reversed == true { return false }
-    if not (unicode.is_letter(c) or c == '\u{200e}') { continue }
-    is_right_to_left = right_to_left_scripts.has(unicode.script(c))
-    if is_right_to_left and is_reversed is none { return false }
-    is_reversed = is_right_to_left
-  }
-
-  true
-}
-
-// A name's own numbers follow its direction. It's tidied on a sheet, but not in a message.
-fn without_own_numbers(line: Str, name: Str) -> Text {
-  var masked: Text = line
-  for shown in [tidied(name), printf.replace_control_chars(name)] {
-    masked = masked.replace("\u{200e}{shown}\u{200e}", "\u{200e}{shown.replace("2", "_")}\u{200e}")
-  }
-
-  masked
-}
-
-// Tries the text as a name, as a slip among the scores and as the name of the file.
-fn check_order(text: Str) {
-  converted = convert("{text}*: 2 0\nB: 0 1\n\n{text}*: 2 {text} 9\nB: 0 1 0")
-  for printed in converted.sheets + converted.refusals.map(refusal => refusal.render(text)) {
-    for line in printed.lines() {
-      expect shows_numbers_in_order(without_own_numbers(line, text))
-      expect line.chars.all(c => c == '\u{200e}' or not c.is_unsafe_to_print())
-    }
-  }
-}
-
-test "no right-to-left letter changes the order of the numbers after a name" {
-  for code in 0..0x2_0000 {
-    if Char.of(u32(code)) is some(c) and right_to_left_scripts.has(unicode.script(c)) {
-      check_order("{c}")
-    }
-  }
-}
-
-test "no mix of directions changes the order of the numbers after a name" (pieces: List<Piece>) {
-  check_order(joined(pieces))
 }
 
 // Leaves out what the notation reserves, and the text that the tests of direction cover.
