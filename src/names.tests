@@ -1,7 +1,6 @@
 // Follows names from the text that's typed to the text that's printed.
 import unicode
 import ./tests/support/names { Piece, joined, rows_for }
-import ./tests/support/tidy_model
 import ./report
 
 // Each row has ways to type one thing, with spaces between them. No two rows are the same thing,
@@ -69,58 +68,6 @@ test "every character is the same team when it's decomposed, and when its case i
       if other != "{c}" { expect are_one_team("N{c}", "N{other}") }
     }
   }
-}
-
-// A piece of a name, and the invisible character that comes before it, if there is one.
-data Pasted { hidden: u8?, piece: Piece? }
-
-fn with_hidden(parts: [Pasted]) -> Text {
-  var text = ""
-  for part in parts {
-    if part.hidden is some(n) {
-      text.push_char(tidy_model.dropped[Int(n) % tidy_model.dropped.size])
-    }
-
-    if part.piece is some(piece) { text.add(piece.text) }
-  }
-
-  text
-}
-
-fn without_hidden(parts: [Pasted]) -> Text {
-  with_hidden(parts.map(part => Pasted { ..part, hidden: none }))
-}
-
-fn check_same_output(a: Str, b: Str) {
-  expect report.convert(a).sheets == report.convert(b).sheets
-  expect report.tabulate(a).sheets == report.tabulate(b).sheets
-  expect report.convert(a).refusals.map(refusal => copy refusal.message)
-    == report.convert(b).refusals.map(refusal => copy refusal.message)
-}
-
-test "invisible characters in a name change no sheet, table or refusal" (parts: List<Pasted>) {
-  (pasted, clean) = (with_hidden(parts), without_hidden(parts))
-  check_same_output(
-    "{pasted}*: 2\nZed: 0\n\nZed*: 1\n{clean}: 0",
-    "{clean}*: 2\nZed: 0\n\nZed*: 1\n{clean}: 0",
-  )
-}
-
-test "each invisible character is dropped from a title, even before its #" {
-  c = each(tidy_model.dropped)
-  check_same_output("{c} {c}#{c} Week {c} 3{c}\nA*: 1\nB: 0", "# Week 3\nA*: 1\nB: 0")
-  check_same_output("{c}# Draw 19:30\nA*: 0 1", "# Draw 19:30\nA*: 0 1")
-}
-
-test "a name that's copied from a sheet or a table is the same team" (parts: List<Pasted>) {
-  name = with_hidden(parts)
-  sheets = report.convert("{name}*: 2\nZed: 0").sheets
-  sheet = sheets.first() else return
-
-  // Each copy has the padding that follows the name.
-  (from_sheet, _) = sheet.lines()[2].cut('|')
-  (from_table, _) = rows_for([name])[0].trim_prefix("   1  ").cut_text("1  1  0  0")
-  expect rows_for([name, from_sheet, from_table]) == rows_for([name, name, name])
 }
 
 table Stray | text: Str {

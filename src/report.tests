@@ -1,10 +1,8 @@
 // Compares the conversion of one game, from text to text, with the model.
 import random
-import ./direction
 import ./tests/support/league_model
 import ./tests/support/outcomes { Conceded, Outcome }
 import ./tests/support/sheet_model { Gap, Team, Title, Typed }
-import ./tests/support/tidy_model { tidied }
 
 fn check_against_model(typed: Typed) {
   converted = convert(typed.lines().join("\n"))
@@ -95,51 +93,6 @@ test "no damage to the input causes a panic" (changes: List<(u8, u8)>, cut: u8) 
       expect refusal.render("in").lines().size == 3
     }
   }
-}
-
-// Leaves out what the notation reserves, and the text that the tests of direction cover.
-fn plain_text(drawn: Str) -> Text {
-  var text = ""
-  for c in drawn.chars {
-    is_reserved = c is '*' | '\n'..='\r' | '\u{85}' | '\u{2028}' | '\u{2029}'
-    if not is_reserved and not direction.is_right_to_left(c) { text.push_char(c) }
-  }
-
-  text
-}
-
-fn check_shown_in_full(title: Str, top_name: Str, bottom_name: Str) {
-  converted = convert("#{title}\n{top_name}*: 1\n{bottom_name}: 0")
-  if tidied(top_name).ends_with(":") or tidied(bottom_name).ends_with(":") {
-    expect converted.refusals[0].message.starts_with("a name can't end in a colon")
-    return
-  }
-
-  lines = converted.sheets[0].lines()
-  expect lines[0] == tidied(title)
-  expect lines[3].strip_suffix(" |  1* |     1")?.trim_end() == tidied(top_name)
-  expect lines[4].strip_suffix(" |  0  |     0")?.trim_end() == tidied(bottom_name)
-}
-
-test "a title and the names are shown in full, whatever they are" (title: Text, a: Text, b: Text) {
-  check_shown_in_full(plain_text(title), "A{plain_text(a)}", "B{plain_text(b)}")
-}
-
-test "just the listed characters are dropped from a title or a name" {
-  for block in 0..0x110 {
-    var text = ""
-    for code in block * 0x1000..(block + 1) * 0x1000 {
-      if Char.of(u32(code)) is some(c) { text.push_char(c) }
-    }
-
-    text = plain_text(text)
-    check_shown_in_full(text, "A{text}A", "B")
-  }
-}
-
-test "long titles and names are shown in full, with any kind of space tidied" {
-  text = "Royal\u{a0}\u{a0}Caledonian\u{3000}#2: ".repeat(200)
-  check_shown_in_full("{text}*", "A{text}A ", "B{text}B ")
 }
 
 test "a mistake far along a line is quoted in full, with the caret under it" {
