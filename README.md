@@ -186,5 +186,5 @@ ends, and whole files with titles, awkward names and mistakes. They also try nam
 random, and damaged and very large input.
 
 The standings of random leagues, with slips in capitals, are compared with src/tests/support/league_model.tests,
-which counts them from the printed sheets. src/names.tests follows names from the typed text to the
+which counts them from the printed sheets. The name_ files in src/tests follow names from the typed text to the
 output, with accents, apostrophes, invisible characters, stray colons and right-to-left text.
