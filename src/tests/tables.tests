@@ -1,10 +1,9 @@
 // When the command prints a table, and the figures in it.
 import server/scenarios { CommandResult }
 import /src/main { run_tool }
+import /src/report
 
-with scenarios
-
-test "a file's standings are printed in place of its sheets" {
+test "a file's standings are printed in place of its sheets" with scenarios {
   input = """
     # Week 1
     Red Rocks*: 0 2 0 0 0 1 X X
@@ -31,7 +30,7 @@ test "a file's standings are printed in place of its sheets" {
     == CommandResult { stdout }
 }
 
-test "a table counts steals and forces, and rounds a half percent up" {
+test "a table counts steals and forces, and rounds a half percent up" with scenarios {
   input = """
     Red*: 0 0 2 0 1 0 1 0 0 0 0 0 1 X
     Blue: 0 0 0 2 0 2 0 1 1 1 1 1 0 X
@@ -47,7 +46,7 @@ test "a table counts steals and forces, and rounds a half percent up" {
   expect run_tool("--standings", input) == CommandResult { stdout }
 }
 
-test "there's no table if a game can't be counted, or there are none" {
+test "there's no table if a game can't be counted, or there are none" with scenarios {
   (input, message) = each(
     ("Red*: 1 0\nBlue: 0 2\n\nRed  Rocks*: 1 0\nRed Rocks: 0 2\n", "<stdin>:5:1: both teams"),
     ("Ann*: 1 0\nBob: 0 2\n\nRed Rocks*: 1 0\nRED  rocks: 0 2\n", "<stdin>:5:1: both teams"),
@@ -58,4 +57,11 @@ test "there's no table if a game can't be counted, or there are none" {
   outcome = run_tool("--standings", input)
   expect outcome.exit_code == 1 and outcome.stdout == ""
   expect outcome.stderr.starts_with(message)
+}
+
+test "the standings give every message in order, and no table" {
+  converted =
+    report.tabulate("A*: X\nB: X\n\nA*: 1\nB: 0\n\nA*: 1\nB: 1\n\nA*: 1\nA: 0\n\nA*: 1\nB: 0")
+  expect converted.sheets.is_empty()
+  expect converted.refusals.map(refusal => refusal.line.number) == [1, 8, 11]
 }
