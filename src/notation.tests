@@ -2,13 +2,16 @@ import ./tests/support/compact_marks { marks }
 
 fn read_text(text: Str) -> Game { read_game(source.paragraphs(text)[0]) }
 
-// Returns the line, the column and the reason that a game is refused with.
-fn place_and_reason(refusal: Refusal) -> Text { refusal.render("").lines()[0].trim_prefix(":") }
+// Returns the line, the column and the reason that `reader` refuses a game with.
+fn refusal_by(reader: fn([Line]) -> Game fails Refusal, text: Str) -> Text {
+  _ = reader(source.paragraphs(text)[0]) catch refusal {
+    return refusal.render("").lines()[0].trim_prefix(":")
+  }
 
-fn refusal_of(text: Str) -> Text {
-  _ = read_text(text) catch refusal { return place_and_reason(refusal) }
   "accepted"
 }
+
+fn refusal_of(text: Str) -> Text { refusal_by(read_game, text) }
 
 test "a game has its teams, its scores and the side with the star" {
   expect read_text("Red: 0 2 X\nBlue*: 10X") == Game {
@@ -117,13 +120,7 @@ test "only a forfeit in which every end is X needs no star" {
   }
 }
 
-fn league_refusal_of(text: Str) -> Text {
-  _ = read_league_game(source.paragraphs(text)[0]) catch refusal {
-    return place_and_reason(refusal)
-  }
-
-  "accepted"
-}
+fn league_refusal_of(text: Str) -> Text { refusal_by(read_league_game, text) }
 
 test "the standings refuse a team that plays itself, at the start of the second line" {
   message = "both teams have the same name, but a team can't play itself"
