@@ -55,6 +55,11 @@ test "an input with no games, or one that can't be read, isn't a success" {
     == CommandResult { exit_code: 1, stderr: "linescore: the input has no games\n" }
   expect run_tool("x")
     == CommandResult { exit_code: 2, stderr: "linescore: \"x\": no such file or folder\n" }
+  expect run_tool("--standings missing.txt") == CommandResult {
+    exit_code: 2,
+    stderr: "linescore: \"missing.txt\": no such file or folder\n",
+  }
+
   expect run_tool("good bad", files: [("good", good_game), ("bad", bad_game)]).exit_code == 2
 }
 
@@ -96,4 +101,54 @@ test "a line that isn't UTF-8 refuses only its own game" {
     stdout: "{good_sheet}\n{good_sheet}",
     stderr: "<stdin>:4:2: this isn't UTF-8 text\n  M\u{fffd}ller*: 1\n   ^\n",
   }
+}
+
+test "a file from Windows gives the same sheet, with its title and an extra end" {
+  input = "\u{feff}# Club final\r\nEdin*: 0 0 0 2 0 0 0 1 0 1 0\r\nMouat: 0 0 1 0 0 0 3 0 0 0 2\r\n"
+  stdout = """
+    Club final
+    End   |  1   2   3   4   5   6   7   8   9   10   11  | Total
+    ------+-----------------------------------------------+------
+    Edin  |  0*  0*  0*  2*  0   0   0   1*  0    1    0  |     4
+    Mouat |  0   0   1   0   0*  0*  3*  0   0*   0*   2* |     6
+    * hammer
+
+    """
+  expect run_tool("-", input) == CommandResult { stdout }
+}
+
+test "a message gives the name of the file, and the line's number in the whole of it" {
+  input = "Ann*: 1 0\nBob: 0 2\n\nCy*: 0 2 0\nDi:  1 1 0\n\nEd: 8x\nFay*: 0x\n"
+  stdout = """
+    End |  1   2  | Total
+    ----+---------+------
+    Ann |  1*  0  |     1
+    Bob |  0   2* |     2
+    * hammer
+
+    End |  1   2  | Total
+    ----+---------+------
+    Ed  |  8   X  |     8
+    Fay |  0*  X  |     0
+    * hammer   X not played
+
+    """
+  stderr = """
+    week.txt:5:8: end 2: both teams scored, but only one can score in an end
+      Di:  1 1 0
+             ^
+
+    """
+  expect run_tool("week.txt", files: [("week.txt", input)])
+    == CommandResult { exit_code: 1, stdout, stderr }
+}
+
+test "play after a concession gets a message and no sheet" {
+  stderr = """
+    <stdin>:1:11: end 3: no end can be played after an X
+      Ann*: 3 X 1
+                ^
+
+    """
+  expect run_tool("", input: "Ann*: 3 X 1\nBob: 0 X 0\n") == CommandResult { exit_code: 1, stderr }
 }

@@ -63,3 +63,26 @@ test "two forfeits are refused, but a sheet may be all X with one name twice" {
   expect outcome.exit_code == 1 and outcome.stdout == stdout
   expect outcome.stderr.starts_with("<stdin>:2:11: both teams have an F")
 }
+
+test "a line with two Fs is refused at the first, after games with odd titles" {
+  input = "\u{200b}# Draw at 19:30\nAnn*: 1\nBob: 0\n\n#\nCy: 0\nDi*: 2\n\nEd*: 1 F F\nFay: 0\n"
+  stdout = """
+    Draw at 19:30
+    End |  1  | Total
+    ----+-----+------
+    Ann |  1* |     1
+    Bob |  0  |     0
+    * hammer
+
+
+    End |  1  | Total
+    ----+-----+------
+    Cy  |  0  |     0
+    Di  |  2* |     2
+    * hammer
+
+    """
+  outcome = run_tool("", input)
+  expect outcome.exit_code == 1 and outcome.stdout == stdout
+  expect outcome.stderr.starts_with("<stdin>:9:8: expected a score")
+}

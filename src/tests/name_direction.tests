@@ -7,9 +7,7 @@ import /src/report
 import ./support/names { Piece, joined, rows_for }
 import ./support/tidy_model { tidied }
 
-with scenarios
-
-test "a sheet has no marks inside a right-to-left name with a number or a colon" {
+test "a sheet has no marks inside a right-to-left name with a number or a colon" with scenarios {
   input = "نادي 6 أكتوبر*: 2 0 1\nBob: 0 1 0\n\nמכבי: חיפה*: 1 X\nחיפה 2: 0 X F\n"
   stdout = """
     End           |  1   2   3  | Total
@@ -29,13 +27,13 @@ test "a sheet has no marks inside a right-to-left name with a number or a colon"
   expect run_tool("", input) == CommandResult { stdout }
 }
 
-test "a message has no marks inside a right-to-left name" {
+test "a message has no marks inside a right-to-left name" with scenarios {
   outcome = run_tool("", input: "Bob*: 2 1\nמכבי 2 חיפה: 0 1\n")
   expect outcome.exit_code == 1 and outcome.stdout == ""
   expect outcome.stderr.lines()[1..] == ["  \u{200e}מכבי 2 חיפה\u{200e}: 0 1", "{" ".repeat(17)}^"]
 }
 
-test "a message keeps its direction marks on the way to standard error" {
+test "a message keeps its direction marks on the way to standard error" with scenarios {
   expect run_tool("", input: "קטר*: 9\nB: 0").stderr.lines()[1] == "  \u{200e}קטר\u{200e}*: 9"
 }
 
@@ -91,8 +89,13 @@ test "a right-to-left name is whole and between two marks in a message, whatever
   expect message_for("Z", input_name: name)[0].starts_with("{marked(name)}:1:1: expected")
 }
 
-test "with no colon or star to end it, a name goes as far as its right-to-left text" {
+test "with no colon or star to end it, a name goes as far as its right-to-left text"
+    with scenarios {
   expect message_for("نادي 6 أكتوبر 2 0 1")[1] == "  {marked("نادي 6 أكتوبر ")}2 0 1"
+
+  outcome = run_tool("", input: "نادي 6 أكتوبر 2 0 1\nBob*: 0 1 0\n")
+  expect outcome.exit_code == 1 and outcome.stdout == ""
+  expect outcome.stderr.lines()[1] == "  {marked("نادي 6 أكتوبر ")}2 0 1"
 }
 
 test "scores after a right-to-left name are kept in order by invisible marks" {

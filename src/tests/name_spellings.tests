@@ -116,6 +116,24 @@ test "the kind of apostrophe and an accent's encoding don't add a team" with sce
   expect run_tool("--standings", input) == CommandResult { stdout }
 }
 
+test "a Greek iota subscript is the same as an iota" with scenarios {
+  input = "Ann*: 2 0\nΘρᾳξ: 0 1\n\nΘραιξ*: 0 3\nANN: 1 0\n\nΘρᾳξ*: 1\nBob: 0\n"
+  stdout = """
+    Rank  Team  GP  W  L  T  Pts  PF  PA  Steals  Forces  Hammer
+    ------------------------------------------------------------
+       1  Θρᾳξ   3  2  1  0    4   5   3       0       0     25%
+       2  ANN    2  1  1  0    2   3   4       1       1    100%
+       3  Bob    1  0  1  0    0   0   1       0       1       -
+
+    """
+  expect run_tool("--standings", input) == CommandResult { stdout }
+}
+
+test "an iota subscript that's typed before another accent counts as coming after it" {
+  expect are_one_team("α\u{345}\u{301}", "α\u{301}ι")
+  expect not are_one_team("α\u{345}\u{301}", "αι\u{301}")
+}
+
 test "a team can't play itself under another apostrophe or encoding" with scenarios {
   input = "Ann*: 1\nBob: 0\n\nRock 'n' Café*: 1 0\nrock ‘n’ cafe\u{301}: 0 2\n"
   outcome = run_tool("--standings", input)

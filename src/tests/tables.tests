@@ -65,3 +65,17 @@ test "the standings give every message in order, and no table" {
   expect converted.sheets.is_empty()
   expect converted.refusals.map(refusal => refusal.line.number) == [1, 8, 11]
 }
+
+test "a game with no result is reported along with an impossible one" with scenarios {
+  input = "Ann*: 1\nBob: 0\n\n# Week 2\nCy*:   x X\nDi: X X\n\nEd*: 9\nFay: 0\n"
+  stderr = """
+    <stdin>:5:8: no end was played, so add an F for the team that forfeited, or leave the game out
+      Cy*:   x X
+             ^
+    <stdin>:8:6: end 1: a team can't score more than its 8 stones
+      Ed*: 9
+           ^
+
+    """
+  expect run_tool("--standings", input) == CommandResult { exit_code: 1, stderr }
+}
