@@ -6,6 +6,7 @@ must not panic
 import cli
 import io
 import unix { Stderr }
+import ./message
 import ./report { Report }
 
 // Prints a score sheet for each curling linescore, showing who held the hammer in each end.
@@ -71,9 +72,9 @@ fn print_report(converted: Report, input_name: Str) -> u8 {
   claim io.write_stdout failed or io.printed() == converted.sheets.join("\n").bytes
 
   // Each refusal is reported once, in order, whatever happens to the sheets.
-  claim before Stderr.write(message) {
+  claim before Stderr.write(written) {
     converted.refusals.get(Stderr.write.calls.size) is some(refusal)
-      and message == refusal.render(input_name).bytes + ['\n']
+      and written == message.render(refusal, input_name).bytes + ['\n']
   }
 
   claim Stderr.write.calls.size == converted.refusals.size
@@ -107,7 +108,7 @@ fn print_report(converted: Report, input_name: Str) -> u8 {
 
   // These come last, so that they don't scroll away behind the sheets. They're already safe to
   // print, and io.print_error would spell out their direction marks. A failure has nowhere to go.
-  for refusal in converted.refusals { _ = Stderr.write(refusal.render(input_name) + "\n") }
+  for refusal in converted.refusals { _ = Stderr.write(message.render(refusal, input_name) + "\n") }
 
   exit_code
 }

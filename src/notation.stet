@@ -1,7 +1,7 @@
 // Reads a game from its paragraph, or fails with a Refusal that points to the mistake.
 import ./game { Game }
+import ./input_line { Line, Refusal }
 import ./linescore { Impossible, Linescore, Mark, Side }
-import ./source { Line, Refusal }
 import ./team_line { TeamLine }
 import ./team_name
 import ./tidy
@@ -29,7 +29,7 @@ pub spec fn marks_of(side: Side, paragraph: [Line]) -> [Mark] {
 
 // A line can be read if it's UTF-8, and has no line break inside it.
 spec fn text_of(line: Line) -> Str? {
-  if source.is_one_line(line.bytes) { line.bytes.utf8() } else { none }
+  if input_line.is_one_line(line.bytes) { line.bytes.utf8() } else { none }
 }
 
 spec fn is_title(line: Line) -> Bool {
@@ -90,8 +90,8 @@ spec fn points_to_end(refusal: Refusal, paragraph: [Line], impossible: Impossibl
 
 // Whether a refusal's line can't be a team's, because of what's at its spot.
 spec fn points_to_bad_team(refusal: Refusal) -> Bool {
-  text =
-    text_of(refusal.line) else return source.is_unreadable_at(refusal.line.bytes, refusal.offset)
+  text = text_of(refusal.line)
+    else return input_line.is_unreadable_at(refusal.line.bytes, refusal.offset)
   if is_title(refusal.line) { return refusal.offset == 0 }
   any problem: team_line.Problem {
     team_line.has_problem(text, refusal.offset, problem) and refusal.message == problem.message
@@ -143,7 +143,7 @@ pub fn read_game(paragraph: [Line]) -> Game {
 
   // No line or game is hidden inside a title, a name or a row of scores.
   claim if succeeds {
-    every line in paragraph { source.is_one_line(line.bytes) }
+    every line in paragraph { input_line.is_one_line(line.bytes) }
   }
 
   // The hammer begins with the team whose line has a star, and the other team's line has none.

@@ -1,3 +1,5 @@
+import ./message
+import ./source
 import ./tests/support/compact_marks { marks }
 
 fn read_text(text: Str) -> Game { read_game(source.paragraphs(text)[0]) }
@@ -5,7 +7,7 @@ fn read_text(text: Str) -> Game { read_game(source.paragraphs(text)[0]) }
 // Returns the line, the column and the reason that `reader` refuses a game with.
 fn refusal_by(reader: fn([Line]) -> Game fails Refusal, text: Str) -> Text {
   _ = reader(source.paragraphs(text)[0]) catch refusal {
-    return refusal.render("").lines()[0].trim_prefix(":")
+    return message.render(refusal, "").lines()[0].trim_prefix(":")
   }
 
   "accepted"

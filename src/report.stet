@@ -1,8 +1,9 @@
 // Turns a whole input into sheets or standings, and refusals.
 import ./game { Game }
+import ./input_line { Line, Refusal }
 import ./notation
 import ./sheet
-import ./source { Line, Refusal }
+import ./source
 import ./standings
 import ./standings_table
 

@@ -1,13 +1,14 @@
 // Compares the conversion of one game, from text to text, with the model.
+import ./message
 import ./tests/support/outcomes { Conceded, Outcome }
 import ./tests/support/sheet_model { Gap, Team, Title, Typed }
 
 fn check_against_model(typed: Typed) {
   converted = convert(typed.lines().join("\n"))
-  messages = converted.refusals.map(refusal => refusal.render("<stdin>"))
-  if typed.message(first_line: 1) is some(message) {
+  messages = converted.refusals.map(refusal => message.render(refusal, "<stdin>"))
+  if typed.message(first_line: 1) is some(expected) {
     expect converted.sheets.is_empty()
-    expect messages == [message]
+    expect messages == [expected]
   } else {
     expect messages.is_empty()
     expect converted.sheets == [typed.sheet()]

@@ -1,8 +1,8 @@
 // Reads one team's line, such as "Red*: 0 2 0 X" or "Red*:020XF". Each offset counts bytes from the
 // start of the line, and is kept so that a refusal can point to its spot.
 import unicode
+import ./input_line
 import ./linescore { Mark }
-import ./source
 import ./tidy
 
 pub data TeamLine {
@@ -56,7 +56,7 @@ pub spec fn typed_f(line: [u8]) -> Int? {
 spec fn scores_end(line: [u8], start: Int) -> Int {
   f = typed_f(line) else return line.size
   follows_an_end = any at in start..f { is_mark(line.get(at) else ' ') }
-  if follows_an_end and not source.has_text(line, f + 1, line.size) { f } else { line.size }
+  if follows_an_end and not input_line.has_text(line, f + 1, line.size) { f } else { line.size }
 }
 
 // Whether a character begins at `at` that's neither a space, a digit nor an X.
@@ -155,7 +155,7 @@ fn find_forfeit(line: Str, start: Size) -> Size? {
 
   offset = start + try line.bytes[start..].find_where(byte => byte is 'F' | 'f')
   follows_an_end = line.bytes[start..offset].any(byte => parse_mark(Char(byte)) is not none)
-  if follows_an_end and source.is_blank_from(line, offset + 1) { offset } else { none }
+  if follows_an_end and input_line.is_blank_from(line, offset + 1) { offset } else { none }
 }
 
 // Returns the marks between the offsets `start` and `end`, and their offsets.

@@ -1,4 +1,5 @@
 // Input with any of its bytes changed, or cut off anywhere.
+import /src/message
 import /src/report
 
 test "no damage to the input causes a panic" (changes: List<(u8, u8)>, cut: u8) {
@@ -8,7 +9,7 @@ test "no damage to the input causes a panic" (changes: List<(u8, u8)>, cut: u8) 
   for size in [input.size, Int(cut) % input.size] {
     for refusal in report.convert(input[..size]).refusals
         + report.tabulate(input[..size]).refusals {
-      expect refusal.render("in").lines().size == 3
+      expect message.render(refusal, "in").lines().size == 3
     }
   }
 }

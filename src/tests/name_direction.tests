@@ -3,6 +3,7 @@ import printf
 import unicode
 import server/scenarios { CommandResult }
 import /src/main { run_tool }
+import /src/message
 import /src/report
 import ./support/names { Piece, joined, rows_for }
 import ./support/tidy_model { tidied }
@@ -61,7 +62,7 @@ test "a right-to-left name is whole and between two marks, on a sheet and in a t
 }
 
 fn message_for(text: Str, input_name: Str = "in") -> List<Text> {
-  report.convert(text).refusals[0].render(input_name).lines().map(line => copy line)
+  message.render(report.convert(text).refusals[0], input_name).lines().map(line => copy line)
 }
 
 test "a right-to-left name is whole and between two marks in a message, whatever the mistake" (
@@ -102,7 +103,7 @@ test "scores after a right-to-left name are kept in order by invisible marks" {
   mark = "\u{200e}"
   expect report.convert("קטר*: 2 0\nB: 0 1").sheets[0].lines()[2]
     == "{mark}קטר{mark} |  2*  0  |     2"
-  expect report.convert("קטר*: 9 0\nB: 0 1").refusals[0].render("in").lines()[1..]
+  expect message.render(report.convert("קטר*: 9 0\nB: 0 1").refusals[0], "in").lines()[1..]
     == ["  {mark}קטר{mark}*: 9 0", "        ^"]
 }
 
@@ -146,7 +147,8 @@ fn without_own_numbers(line: Str, name: Str) -> Text {
 // Tries the text as a name, as a slip among the scores and as the name of the file.
 fn check_order(text: Str) {
   converted = report.convert("{text}*: 2 0\nB: 0 1\n\n{text}*: 2 {text} 9\nB: 0 1 0")
-  for printed in converted.sheets + converted.refusals.map(refusal => refusal.render(text)) {
+  for printed in converted.sheets
+      + converted.refusals.map(refusal => message.render(refusal, text)) {
     for line in printed.lines() {
       expect shows_numbers_in_order(without_own_numbers(line, text))
       expect line.chars.all(c => c == '\u{200e}' or not c.is_unsafe_to_print())
