@@ -3,7 +3,8 @@ import printf
 import unicode
 import ./direction
 import ./input_line { Refusal }
-import ./tidy
+import ./team_line
+import ./title_line
 
 // Gives the place and the reason, and then quotes the line with a caret under the spot.
 pub fn render(refusal: Refusal, input_name: Str) -> Text {
@@ -28,22 +29,12 @@ fn quote(line: Str) -> Text {
     .join("\u{fffd}")
 }
 
-// Finds where a name or a title ends, on a line that may have any mistake. A name ends at its star,
-// or else at the last colon. With neither, it's taken to end with its right-to-left text.
+// A title is all name. If nothing ends a team's name, it's taken to end with its right-to-left
+// text.
 fn cut_after_name(line: Str) -> (Str, Str) {
-  if tidy.after_hash(line) is not none { return (line, "") }
-
-  (label, scores) = line.cut_last(':')
-  (_, from_name) = unicode.split_prefix_where(label, c => c == '*' or tidy.is_unseen(c))
-  end = if from_name.cut('*').1 is some(after_star) {
-    label.size - after_star.size - 1
-  } else if scores is not none {
-    label.size
-  } else {
-    return unicode.split_suffix_where(line, c => not direction.is_right_to_left(c))
-  }
-
-  (line[..end], line[end..])
+  if title_line.is_title(line) { return (line, "") }
+  if team_line.find_name_end(line) is some(end) { return (line[..end], line[end..]) }
+  unicode.split_suffix_where(line, c => not direction.is_right_to_left(c))
 }
 
 // A tab's width depends on the terminal, so it's shown as a space to keep the caret in place.

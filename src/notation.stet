@@ -4,7 +4,7 @@ import ./input_line { Line, Refusal }
 import ./linescore { Impossible, Linescore, Mark, Side }
 import ./team_line { TeamLine }
 import ./team_name
-import ./tidy
+import ./title_line
 
 // A team's line, as it was typed and as it was understood.
 type Team { line: Line, parsed: TeamLine }
@@ -32,9 +32,7 @@ spec fn text_of(line: Line) -> Str? {
   if input_line.is_one_line(line.bytes) { line.bytes.utf8() } else { none }
 }
 
-spec fn is_title(line: Line) -> Bool {
-  text_of(line) is some(text) and tidy.after_hash(text) is not none
-}
+spec fn is_title(line: Line) -> Bool { text_of(line) is some(text) and title_line.is_title(text) }
 
 spec fn is_team(line: Line) -> Bool {
   text_of(line) is some(text) and not is_title(line) and team_line.has_no_problem(text)
@@ -171,7 +169,7 @@ pub fn read_game(paragraph: [Line]) -> Game {
     }
   }
 
-  title = read_title(paragraph[0])
+  title = title_line.parse(paragraph[0].text())
   lines = if title is none { paragraph } else { paragraph[1..] }
   if lines.is_empty() {
     fail paragraph[0].refusal(0, "a title needs its game's two teams on the lines right below it")
@@ -243,19 +241,17 @@ pub fn read_league_game(paragraph: [Line]) -> Game {
   game
 }
 
-// Returns none if the line isn't a title.
-fn read_title(line: Line) -> Text? { tidy.text(try tidy.after_hash(line.text())) }
-
 fn read_team(line: Line) -> Team {
   claim succeeds == is_team(line)
   claim if fails Refusal(refusal) { refusal.line == line and points_to_bad_team(refusal) }
 
+  text = line.text()
+
   // Otherwise a title such as "# Draw at 19:30" could be read as a team with two ends.
-  if read_title(line) is not none {
+  if title_line.is_title(text) {
     fail line.refusal(0, "a line that begins with # is a title, and goes first in its game")
   }
 
-  text = line.text()
   parsed = team_line.parse(text) catch mistake {
     fail line.refusal(mistake.offset, mistake.problem.message)
   }

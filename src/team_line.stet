@@ -147,6 +147,15 @@ fn parse_label(label: Str) -> (Text, Size?) {
   (name, after_star.map(_ => before_star.size))
 }
 
+// Finds where the name ends, on a line that may have any mistake. That's at its star, or else at
+// the last colon. A star that was put before the name doesn't end it.
+pub fn find_name_end(line: Str) -> Size? {
+  (label, scores) = line.cut_last(':')
+  (before_name, from_name) = unicode.split_prefix_where(label, c => c == '*' or tidy.is_unseen(c))
+  if from_name.find('*') is some(star) { return before_name.size + star }
+  if scores is none { none } else { label.size }
+}
+
 // Finds an F that follows the last end. Any other F is left for parse_scores to refuse.
 fn find_forfeit(line: Str, start: Size) -> Size? {
   proved require line.bytes.find_last(':') == start - 1

@@ -65,3 +65,9 @@ test "a forfeit doesn't hide or move a mistake before it" {
   expect parse("Red: 2 10 F") fails Mistake { offset: 7, problem: :run_together }
   expect parse("Red: 21O F") fails Mistake { offset: 7, problem: :not_a_score }
 }
+
+test "on a line with a mistake, the name ends at its star, or else at the last colon" {
+  expect find_name_end(each("Red**: 0", "Red* 0", "Red*: 0: 1", "Red: 0*")) == 3
+  expect find_name_end(each("* Red: 0", "* Red*: 0", "2: B:: 0")) == 5
+  expect find_name_end(each("Red 0", "*Red 0")) is none
+}

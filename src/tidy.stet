@@ -18,7 +18,3 @@ fn is_dropped(c: Char) -> Bool {
   Int(c) is 0xad | 0x61c | 0x200b | 0x200e | 0x200f | 0x202a..=0x202e | 0x2060 | 0x2066..=0x2069
     | 0xfeff
 }
-
-// Returns what follows a title's #, or none if the line isn't a title. Nothing unseen can hide the
-// #, or a sheet could show a name that begins with one, and so can't be typed back in.
-pub fn after_hash(line: Str) -> Str? { unicode.trim_where(line, is_unseen).strip_prefix("#") }
