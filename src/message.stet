@@ -1,7 +1,6 @@
 // Lays out a refusal as a message, in plain text.
-import printf
 import unicode
-import ./direction
+import ./display
 import ./input_line { Refusal }
 import ./team_line
 import ./title_line
@@ -10,21 +9,21 @@ import ./title_line
 pub fn render(refusal: Refusal, input_name: Str) -> Text {
   before = refusal.line.bytes[..refusal.offset].utf8_lossy()
   column = before.char_count() + 1
-  indent = " ".repeat(unicode.display_width(printable(before)))
+  indent = " ".repeat(display.quoted_width(before))
   place_and_reason = ":{refusal.line.number}:{column}: {refusal.message}"
   [
-    direction.keep_order(printable(input_name), printable(place_and_reason)),
-    "  {quote(refusal.line.bytes.utf8_lossy())}",
+    display.quote(input_name, place_and_reason),
+    "  {quote_line(refusal.line.bytes.utf8_lossy())}",
     "  {indent}^",
   ].join("\n")
 }
 
 // A stray line break may have joined several lines, each with its own name.
-fn quote(line: Str) -> Text {
+fn quote_line(line: Str) -> Text {
   unicode.split_where(line, input_line.is_line_break)
     .map(part => {
       (name, after) = cut_after_name(part)
-      direction.keep_order(printable(name), printable(after))
+      display.quote(name, after)
     })
     .join("\u{fffd}")
 }
@@ -34,8 +33,5 @@ fn quote(line: Str) -> Text {
 fn cut_after_name(line: Str) -> (Str, Str) {
   if title_line.is_title(line) { return (line, "") }
   if team_line.find_name_end(line) is some(end) { return (line[..end], line[end..]) }
-  unicode.split_suffix_where(line, c => not direction.is_right_to_left(c))
+  unicode.split_suffix_where(line, c => not display.is_right_to_left(c))
 }
-
-// A tab's width depends on the terminal, so it's shown as a space to keep the caret in place.
-fn printable(text: Str) -> Text { printf.replace_control_chars(text.replace("\t", " ")) }

@@ -1,7 +1,7 @@
 // Lays out a game as a score sheet, in plain text.
 import printf
 import unicode
-import ./direction
+import ./display { name_label }
 import ./game { Game }
 import ./linescore { Mark, Side }
 
@@ -110,14 +110,6 @@ fn team_row(game: Game, side: Side) -> Row {
     cells: team_cells(game, side),
     total: "{game.score.total(side)}",
   }
-}
-
-pub fn name_label(name: Str) -> Text {
-  // The name is shown whole, with no mark inside it that could reorder its words.
-  spec shown = printf.replace_control_chars(name).bytes
-  claim result.bytes == shown or result.bytes == "\u{200e}".bytes + shown + "\u{200e}".bytes
-
-  direction.keep_order(printf.replace_control_chars(name))
 }
 
 fn team_cells(game: Game, side: Side) -> List<Text> {

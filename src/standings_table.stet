@@ -1,6 +1,6 @@
 // Lays out a league's standings as a table, in plain text.
 import unicode
-import ./sheet
+import ./display
 import ./standings { Row }
 
 const headings: List<Text> = [
@@ -24,7 +24,7 @@ fn cells(row: Row) -> List<Text> {
 
   [
     "{row.rank}",
-    sheet.name_label(row.name),
+    display.name_label(row.name),
     "{row.games}",
     "{row.wins}",
     "{row.losses}",

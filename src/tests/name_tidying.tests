@@ -1,6 +1,6 @@
 // What's dropped from a name or a title, and that all the rest is shown.
 import server/scenarios { CommandResult }
-import /src/direction
+import /src/display
 import /src/main { run_tool }
 import /src/report
 import ./support/names { Piece, rows_for }
@@ -110,7 +110,7 @@ fn plain_text(drawn: Str) -> Text {
   var text = ""
   for c in drawn.chars {
     is_reserved = c is '*' | '\n'..='\r' | '\u{85}' | '\u{2028}' | '\u{2029}'
-    if not is_reserved and not direction.is_right_to_left(c) { text.push_char(c) }
+    if not is_reserved and not display.is_right_to_left(c) { text.push_char(c) }
   }
 
   text
