@@ -2,7 +2,7 @@ import ./notation
 import ./source
 
 fn both(text: Str) -> List<Appearance> {
-  game = notation.read_game(source.paragraphs(text)[0])
+  game = notation.read_game(source.paragraphs(text)[0]).game
   [Appearance.new(game, :top), Appearance.new(game, :bottom)]
 }
 

@@ -3,16 +3,18 @@ import ./game { Game }
 import ./input_line { Line, Refusal }
 import ./linescore { Impossible, Linescore, Mark, Side }
 import ./team_line { TeamLine }
-import ./team_name
 import ./title_line
 
 // A team's line, as it was typed and as it was understood.
-type Team { line: Line, parsed: TeamLine }
+pub type Team { pub readonly line: read Line, pub readonly parsed: TeamLine }
   // Every spot that a refusal may point to is on the line.
   claim @parsed.mark_offsets.size > 0 and every at in @parsed.mark_offsets { at < @line.bytes.size }
   claim @parsed.colon_offset < @line.bytes.size
   claim if @parsed.star_offset is some(at) { at < @line.bytes.size }
   claim if @parsed.forfeit_offset is some(at) { at < @line.bytes.size }
+
+// A game, and the lines that its teams were read from, so that a later rule can point to a spot.
+pub data TypedGame { game: Game, top: Team, bottom: Team }
 
 // A game's teams are on its last two lines, whether or not it has a title.
 pub spec fn line_of(side: Side, paragraph: [Line]) -> Line {
@@ -114,7 +116,7 @@ spec fn points_to_typing_mistake(refusal: Refusal, paragraph: [Line]) -> Bool {
   }
 }
 
-pub fn read_game(paragraph: [Line]) -> Game {
+pub fn read_game(paragraph: [Line]) -> TypedGame {
   require not paragraph.is_empty()
 
   // Every possible game that follows the notation is accepted, and nothing else is.
@@ -136,7 +138,7 @@ pub fn read_game(paragraph: [Line]) -> Game {
 
   // No line is left over.
   claim if succeeds {
-    paragraph.size == if result.title is none { 2 } else { 3 }
+    paragraph.size == if result.game.title is none { 2 } else { 3 }
   }
 
   // No line or game is hidden inside a title, a name or a row of scores.
@@ -147,26 +149,33 @@ pub fn read_game(paragraph: [Line]) -> Game {
   // The hammer begins with the team whose line has a star, and the other team's line has none.
   claim if succeeds {
     every side: Side {
-      (result.first_hammer == side) == line_of(side, paragraph).bytes.has('*')
+      (result.game.first_hammer == side) == line_of(side, paragraph).bytes.has('*')
     }
   }
 
   // A team forfeited exactly when it has an F after its colon.
   claim if succeeds {
     every side: Side {
-      (result.forfeited_by == side) == has_f(line_of(side, paragraph))
+      (result.game.forfeited_by == side) == has_f(line_of(side, paragraph))
     }
   }
 
   // Each team has the scores and the name from its own line.
   claim if succeeds {
-    every side: Side { result.score.row(side) == marks_of(side, paragraph) }
+    every side: Side { result.game.score.row(side) == marks_of(side, paragraph) }
   }
 
   claim if succeeds {
     every side: Side {
-      result.name(side) == team_line.parse(line_of(side, paragraph).text()).name
+      result.game.name(side) == team_line.parse(line_of(side, paragraph).text()).name
     }
+  }
+
+  // The lines that are kept are the teams' own.
+  claim if succeeds {
+    result.top.line == line_of(:top, paragraph)
+      and result.bottom.line == line_of(:bottom, paragraph)
+      and result.top.parsed.mark_offsets == team_line.typed_offsets(result.top.line.bytes)
   }
 
   title = title_line.parse(paragraph[0].text())
@@ -191,7 +200,7 @@ pub fn read_game(paragraph: [Line]) -> Game {
     fail explain(impossible, top, bottom)
   }
 
-  Game {
+  game = Game {
     title,
     top_name: top.parsed.name,
     bottom_name: bottom.parsed.name,
@@ -199,46 +208,8 @@ pub fn read_game(paragraph: [Line]) -> Game {
     score,
     forfeited_by,
   }
-}
 
-// Reads a game for the standings, which can only count one that has two teams and a result.
-pub fn read_league_game(paragraph: [Line]) -> Game {
-  require not paragraph.is_empty()
-
-  // A game is read, or refused, just as it is for its sheet, apart from two more refusals.
-  claim if read_game(paragraph) fails Refusal(expected) {
-    fails Refusal(refusal) and refusal == expected
-  }
-
-  claim if read_game(paragraph) returns typed {
-    if team_name.key(typed.top_name) == team_name.key(typed.bottom_name) {
-      fails Refusal(refusal) and refusal.line == line_of(:bottom, paragraph) and refusal.offset == 0
-    } else if typed.score.played.is_empty() and typed.forfeited_by is none {
-      fails Refusal(refusal)
-        and refusal.line == line_of(:top, paragraph)
-        and team_line.typed_offsets(refusal.line.bytes).first() == refusal.offset
-    } else {
-      succeeds and result == typed
-    }
-  }
-
-  game = read_game(paragraph)
-  if team_name.key(game.top_name) == team_name.key(game.bottom_name) {
-    fail paragraph[paragraph.size - 1].refusal(
-      0,
-      "both teams have the same name, but a team can't play itself",
-    )
-  }
-
-  if game.score.played.is_empty() and game.forfeited_by is none {
-    top = read_team(paragraph[paragraph.size - 2])
-    fail top.line.refusal(
-      top.parsed.mark_offsets[0],
-      "no end was played, so add an F for the team that forfeited, or leave the game out",
-    )
-  }
-
-  game
+  TypedGame { game, top, bottom }
 }
 
 fn read_team(line: Line) -> Team {

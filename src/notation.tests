@@ -2,10 +2,10 @@ import ./message
 import ./source
 import ./tests/support/compact_marks { marks }
 
-fn read_text(text: Str) -> Game { read_game(source.paragraphs(text)[0]) }
+fn read_text(text: Str) -> Game { read_game(source.paragraphs(text)[0]).game }
 
 // Returns the line, the column and the reason that `reader` refuses a game with.
-fn refusal_by(reader: fn([Line]) -> Game fails Refusal, text: Str) -> Text {
+pub fn refusal_by(reader: fn([Line]) -> Game fails Refusal, text: Str) -> Text {
   _ = reader(source.paragraphs(text)[0]) catch refusal {
     return message.render(refusal, "").lines()[0].trim_prefix(":")
   }
@@ -13,7 +13,7 @@ fn refusal_by(reader: fn([Line]) -> Game fails Refusal, text: Str) -> Text {
   "accepted"
 }
 
-fn refusal_of(text: Str) -> Text { refusal_by(read_game, text) }
+pub fn refusal_of(text: Str) -> Text { refusal_by(lines => read_game(lines).game, text) }
 
 test "a game has its teams, its scores and the side with the star" {
   expect read_text("Red: 0 2 X\nBlue*: 10X") == Game {
@@ -120,25 +120,4 @@ test "only a forfeit in which every end is X needs no star" {
   for text in ["A: X\nB: X", "A: 0 X F\nB: 0 X", "A: X F\nB: 0"] {
     expect refusal_of(text).starts_with("1:2: put a *")
   }
-}
-
-fn league_refusal_of(text: Str) -> Text { refusal_by(read_league_game, text) }
-
-test "the standings refuse a team that plays itself, at the start of the second line" {
-  message = "both teams have the same name, but a team can't play itself"
-  expect league_refusal_of("# One\nA  B*: 1\n  A B: 0") == "3:1: {message}"
-  expect league_refusal_of(each("A*: X\nA: X", "A: X\nA: X F")) == "2:1: {message}"
-  expect league_refusal_of(each("A*: 1\na: 0", "É*: X\né: X", "A: X\na: X F")) == "2:1: {message}"
-  expect league_refusal_of(each("A*: 1\nÄ: 0", "Weiss*: 1\nWeiß: 0")) == "accepted"
-}
-
-test "the standings refuse a game that's all X with no F, at the first team's first X" {
-  expect league_refusal_of("# X\nX: x:  x X\nB*: XX")
-    == "2:8: no end was played, so add an F for the team that forfeited, or leave the game out"
-  expect league_refusal_of(each("A: X F\nB: X", "A*: X\nB: X F", "A*: 0 X\nB: 0 X")) == "accepted"
-}
-
-test "the standings give any other mistake first" {
-  text = each("A*: 1\nA: 1", "A: X\nB: X", "A*: X\nB: X X", "A*: 1 F\nA: 0 F")
-  expect league_refusal_of(text) == refusal_of(text)
 }

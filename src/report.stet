@@ -1,6 +1,6 @@
 // Turns a whole input into sheets or standings, and refusals.
-import ./game { Game }
 import ./input_line { Line, Refusal }
+import ./league { League }
 import ./notation
 import ./sheet
 import ./source
@@ -27,8 +27,8 @@ pub fn convert(input: [u8]) -> Report {
 
   // Each game gets its own sheet or refusal, which comes right after those of the earlier games.
   claim every i, lines in games {
-    if notation.read_game(lines) returns game {
-      result.sheets.get(count_good(games[..i])) == sheet.render(game)
+    if notation.read_game(lines) returns typed {
+      result.sheets.get(count_good(games[..i])) == sheet.render(typed.game)
     }
   }
 
@@ -43,8 +43,8 @@ pub fn convert(input: [u8]) -> Report {
     invariant report.sheets.size == count_good(games[..at])
       and report.sheets.size + report.refusals.size == at
     invariant every i in 0..at {
-      if notation.read_game(games[i]) returns game {
-        report.sheets.get(count_good(games[..i])) == sheet.render(game)
+      if notation.read_game(games[i]) returns typed {
+        report.sheets.get(count_good(games[..i])) == sheet.render(typed.game)
       }
     }
 
@@ -56,7 +56,7 @@ pub fn convert(input: [u8]) -> Report {
 
     proof count_one_more(games, at)
     prove is_good(lines) == notation.is_good_game(lines) by { unfold is_good(lines) 1 }
-    game = notation.read_game(lines) catch refusal {
+    game = (notation.read_game(lines).game) catch refusal {
       report.refusals.push(refusal)
       continue
     }
@@ -70,51 +70,17 @@ pub fn convert(input: [u8]) -> Report {
 // The standings are the only sheet. A table that lacks a game would mislead, so there's none if any
 // game is refused.
 pub fn tabulate(input: [u8]) -> Report {
-  spec league = read_league(source.paragraphs(input))
-  claim result.refusals == league.refusals
-  claim if league.games.size > 0 and league.refusals.is_empty() {
-    result.sheets == [standings_table.render(standings.rows(league.games))]
+  spec season = league.read_games(source.paragraphs(input))
+  claim result.refusals == season.refusals
+  claim if season.games.size > 0 and season.refusals.is_empty() {
+    result.sheets == [standings_table.render(standings.rows(season.games))]
   } else {
     result.sheets.is_empty()
   }
 
-  League { games, refusals } = read_league(source.paragraphs(input))
+  League { games, refusals } = league.read_games(source.paragraphs(input))
   if games.is_empty() or not refusals.is_empty() { return Report { refusals } }
   Report { sheets: [standings_table.render(standings.rows(games))] }
-}
-
-data League { games: List<Game> = [], refusals: List<Refusal> = [] }
-
-fn read_league(paragraphs: [List<Line>]) -> League {
-  proved require every lines in paragraphs { lines.size > 0 }
-  claim result.games.size + result.refusals.size == paragraphs.size
-
-  // If nothing is refused, every game is there, once.
-  claim if result.refusals.is_empty() {
-    every i, lines in paragraphs {
-      notation.read_league_game(lines) returns game and result.games[i] == game
-    }
-  }
-
-  // Each game that's refused has its refusal, and there are no others.
-  claim every lines in paragraphs {
-    if notation.read_league_game(lines) fails Refusal(refusal) { result.refusals.has(refusal) }
-  }
-
-  claim every refusal in result.refusals {
-    any lines in paragraphs {
-      notation.read_league_game(lines) fails Refusal(own) and own == refusal
-    }
-  }
-
-  var league = League {}
-  for lines in paragraphs {
-    league.games.push(notation.read_league_game(lines)) catch refusal {
-      league.refusals.push(refusal)
-    }
-  }
-
-  league
 }
 
 proof fn count_one_more(games: [List<Line>], at: Int) {

@@ -2,7 +2,7 @@ import ./notation
 import ./source
 
 fn rows_of(text: Str) -> List<Row> {
-  rows(source.paragraphs(text).map(lines => notation.read_game(lines)))
+  rows(source.paragraphs(text).map(lines => notation.read_game(lines).game))
 }
 
 fn order_of(text: Str) -> List<Text> { rows_of(text).map(row => "{row.rank} {row.name}") }
