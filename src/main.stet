@@ -1,4 +1,4 @@
-// The command: reads the input, prints the sheets and the refusals, and chooses the exit code.
+// The command: reads the input, prints the report on it, and chooses the exit code.
 
 // A panic over one game would lose the sheets and the messages of the others.
 must not panic
@@ -33,11 +33,12 @@ const exit_output_lost: u8 = 3
 const exit_reader_gone: u8 = 141  // This is what a shell expects of a command before `| head`.
 
 fn main() -> u8 {
-  // What's printed is the conversion of the input that was read, and it decides the exit code.
-  claim before print_report(converted, _) {
+  // What's printed is the report on the input that was read, and it decides the exit code.
+  claim before print_report(outcome, _) {
     any read_options() returned options {
       any io.Reader.read_all(_) returned input {
-        converted == if options.standings { report.tabulate(input) } else { report.convert(input) }
+        outcome
+          == if options.standings { report.of_standings(input) } else { report.of_sheets(input) }
       }
     }
   }
@@ -60,45 +61,45 @@ fn main() -> u8 {
     return io.report(exit_unreadable, "linescore: {e}")
   }
 
-  converted = if options.standings { report.tabulate(input) } else { report.convert(input) }
-  print_report(converted, input_name: file?.text() else "<stdin>")
+  outcome = if options.standings { report.of_standings(input) } else { report.of_sheets(input) }
+  print_report(outcome, input_name: file?.text() else "<stdin>")
 }
 
 fn read_options() -> Options { cli.read<Options>("linescore") }
 
 // Returns the exit code.
-fn print_report(converted: Report, input_name: Str) -> u8 {
-  // Unless the output is lost, it's all of the sheets in order, with a blank line between them.
-  claim io.write_stdout failed or io.printed() == converted.sheets.join("\n").bytes
+fn print_report(outcome: Report, input_name: Str) -> u8 {
+  // Unless the output is lost, it's printed whole, with nothing added.
+  claim io.write_stdout failed or io.printed() == (outcome.output else "").bytes
 
-  // Each refusal is reported once, in order, whatever happens to the sheets.
+  // Each refusal is reported once, in order, whatever happens to the output.
   claim before Stderr.write(written) {
-    converted.refusals.get(Stderr.write.calls.size) is some(refusal)
+    outcome.refusals.get(Stderr.write.calls.size) is some(refusal)
       and written == message.render(refusal, input_name).bytes + ['\n']
   }
 
-  claim Stderr.write.calls.size == converted.refusals.size
+  claim Stderr.write.calls.size == outcome.refusals.size
 
-  // The messages come after all of the sheets.
+  // The messages come after all of the output.
   claim before Stderr.write(_) { io.write_stdout called }
   claim before io.write_stdout(_) { Stderr.write never called }
 
   // Any other way of printing ends the program on the spot if the reader has gone.
   claim never uses Stdout except [io.write_stdout]
 
-  // Success means that there were games, and that each of them got a sheet.
+  // Success means that there were games, and that none of them was refused.
   claim if not (io.write_stdout failed) {
-    result == if converted.sheets.size > 0 and converted.refusals.is_empty() { 0 } else { 1 }
+    result == if outcome.output is not none and outcome.refusals.is_empty() { 0 } else { 1 }
   }
 
   claim if io.write_stdout failed { result is 3 | 141 }
 
-  if converted.sheets.is_empty() and converted.refusals.is_empty() {
+  if outcome.output is none and outcome.refusals.is_empty() {
     return io.report(exit_refused, "linescore: the input has no games")
   }
 
-  var exit_code = if converted.refusals.is_empty() { 0 } else { exit_refused }
-  io.write_stdout(converted.sheets.join("\n")) catch e {
+  var exit_code = if outcome.refusals.is_empty() { 0 } else { exit_refused }
+  io.write_stdout(outcome.output else "") catch e {
     exit_code = if e.reason is :closed {
       exit_reader_gone
     } else {
@@ -106,9 +107,9 @@ fn print_report(converted: Report, input_name: Str) -> u8 {
     }
   }
 
-  // These come last, so that they don't scroll away behind the sheets. They're already safe to
+  // These come last, so that they don't scroll away behind the output. They're already safe to
   // print, and io.print_error would spell out their direction marks. A failure has nowhere to go.
-  for refusal in converted.refusals { _ = Stderr.write(message.render(refusal, input_name) + "\n") }
+  for refusal in outcome.refusals { _ = Stderr.write(message.render(refusal, input_name) + "\n") }
 
   exit_code
 }

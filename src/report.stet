@@ -1,89 +1,38 @@
-// Turns a whole input into sheets or standings, and refusals.
-import ./input_line { Line, Refusal }
+// What the command has to print for an input: its sheets or its standings, and the refusals.
+import ./conversion { Conversion }
+import ./input_line { Refusal }
 import ./league { League }
-import ./notation
-import ./sheet
 import ./source
 import ./standings
 import ./standings_table
 
-pub data Report { sheets: List<Text> = [], refusals: List<Refusal> = [] }
+// `output` is all that goes to standard output, or none if there's no sheet or table to show.
+pub data Report { output: Text? = none, refusals: List<Refusal> = [] }
 
-// Counting doesn't depend on what makes a game good, so that's kept out of its proofs.
-spec fn is_good(lines: [Line]) -> Bool {
-  opaque
-  notation.is_good_game(lines)
+pub fn of_sheets(input: [u8]) -> Report {
+  spec converted = conversion.convert(input)
+  claim result.refusals == converted.refusals
+
+  // The output is all of the sheets in order, with a blank line between them.
+  claim (result.output is none) == converted.sheets.is_empty()
+  claim if result.output is some(text) { text.bytes == converted.sheets.join("\n").bytes }
+
+  Conversion { sheets, refusals } = conversion.convert(input)
+  if sheets.is_empty() { return Report { refusals } }
+  Report { output: sheets.join("\n"), refusals }
 }
 
-spec fn count_good(paragraphs: [List<Line>]) -> Int { paragraphs.count(lines => is_good(lines)) }
-
-pub fn convert(input: [u8]) -> Report {
-  // Each paragraph gets either a sheet or a refusal.
-  claim result.sheets.size + result.refusals.size == source.paragraphs(input).size
-
-  // Just the good games get sheets.
-  spec games = source.paragraphs(input)
-  claim result.sheets.size == count_good(games)
-
-  // Each game gets its own sheet or refusal, which comes right after those of the earlier games.
-  claim every i, lines in games {
-    if notation.read_game(lines) returns typed {
-      result.sheets.get(count_good(games[..i])) == sheet.render(typed.game)
-    }
-  }
-
-  claim every i, lines in games {
-    if notation.read_game(lines) fails Refusal(refusal) {
-      result.refusals.get(i - count_good(games[..i])) == refusal
-    }
-  }
-
-  var report = Report {}
-  for at, lines in source.paragraphs(input) {
-    invariant report.sheets.size == count_good(games[..at])
-      and report.sheets.size + report.refusals.size == at
-    invariant every i in 0..at {
-      if notation.read_game(games[i]) returns typed {
-        report.sheets.get(count_good(games[..i])) == sheet.render(typed.game)
-      }
-    }
-
-    invariant every i in 0..at {
-      if notation.read_game(games[i]) fails Refusal(refusal) {
-        report.refusals.get(i - count_good(games[..i])) == refusal
-      }
-    }
-
-    proof count_one_more(games, at)
-    prove is_good(lines) == notation.is_good_game(lines) by { unfold is_good(lines) 1 }
-    game = (notation.read_game(lines).game) catch refusal {
-      report.refusals.push(refusal)
-      continue
-    }
-
-    report.sheets.push(sheet.render(game))
-  }
-
-  report
-}
-
-// The standings are the only sheet. A table that lacks a game would mislead, so there's none if any
-// game is refused.
-pub fn tabulate(input: [u8]) -> Report {
+// A table that lacks a game would mislead, so there's none if any game is refused.
+pub fn of_standings(input: [u8]) -> Report {
   spec season = league.read_games(source.paragraphs(input))
   claim result.refusals == season.refusals
   claim if season.games.size > 0 and season.refusals.is_empty() {
-    result.sheets == [standings_table.render(standings.rows(season.games))]
+    result.output == standings_table.render(standings.rows(season.games))
   } else {
-    result.sheets.is_empty()
+    result.output is none
   }
 
   League { games, refusals } = league.read_games(source.paragraphs(input))
   if games.is_empty() or not refusals.is_empty() { return Report { refusals } }
-  Report { sheets: [standings_table.render(standings.rows(games))] }
-}
-
-proof fn count_one_more(games: [List<Line>], at: Int) {
-  require 0 <= at < games.size
-  claim count_good(games[..at + 1]) == count_good(games[..at]) + Int(is_good(games[at]))
+  Report { output: standings_table.render(standings.rows(games)) }
 }

@@ -40,11 +40,9 @@ test "no slip between a name and its scores makes another team" (strays: List<St
   name = each("Ann", "Club 2: B")
   line = name + strays.map(stray => stray.text).join("") + ": 2"
   opponent = if line.contains("*") { "Zed" } else { "Zed*" }
-  converted = report.tabulate("{name}*: 2\nZed: 0\n\n{line}\n{opponent}: 0")
+  outcome = report.of_standings("{name}*: 2\nZed: 0\n\n{line}\n{opponent}: 0")
 
   // The table has a heading, a rule and two rows.
-  expect converted.sheets.all(printed => printed.lines().size == 4)
-  if not strays.has(:star) {
-    expect converted.refusals.is_empty() == not strays.has(:colon)
-  }
+  if outcome.output is some(printed) { expect printed.lines().size == 4 }
+  if not strays.has(:star) { expect outcome.refusals.is_empty() == not strays.has(:colon) }
 }

@@ -2,6 +2,7 @@
 import printf
 import unicode
 import server/scenarios { CommandResult }
+import /src/conversion
 import /src/main { run_tool }
 import /src/message
 import /src/report
@@ -53,7 +54,7 @@ test "a right-to-left name is whole and between two marks, on a sheet and in a t
   after: List<Piece>,
 ) {
   name = mixed_name(before, after)
-  lines = report.convert("{name}*: 2 F\nZ: 0").sheets[0].lines()
+  lines = conversion.convert("{name}*: 2 F\nZ: 0").sheets[0].lines()
   expect lines[2].starts_with("{marked(name)} ") and lines[2].count("\u{200e}") == 2
   expect lines[5] == "{marked(name)} forfeited"
 
@@ -62,7 +63,7 @@ test "a right-to-left name is whole and between two marks, on a sheet and in a t
 }
 
 fn message_for(text: Str, input_name: Str = "in") -> List<Text> {
-  message.render(report.convert(text).refusals[0], input_name).lines().map(line => copy line)
+  message.render(conversion.convert(text).refusals[0], input_name).lines().map(line => copy line)
 }
 
 test "a right-to-left name is whole and between two marks in a message, whatever the mistake" (
@@ -101,9 +102,9 @@ test "with no colon or star to end it, a name goes as far as its right-to-left t
 
 test "scores after a right-to-left name are kept in order by invisible marks" {
   mark = "\u{200e}"
-  expect report.convert("קטר*: 2 0\nB: 0 1").sheets[0].lines()[2]
+  expect conversion.convert("קטר*: 2 0\nB: 0 1").sheets[0].lines()[2]
     == "{mark}קטר{mark} |  2*  0  |     2"
-  expect message.render(report.convert("קטר*: 9 0\nB: 0 1").refusals[0], "in").lines()[1..]
+  expect message.render(conversion.convert("קטר*: 9 0\nB: 0 1").refusals[0], "in").lines()[1..]
     == ["  {mark}קטר{mark}*: 9 0", "        ^"]
 }
 
@@ -146,7 +147,7 @@ fn without_own_numbers(line: Str, name: Str) -> Text {
 
 // Tries the text as a name, as a slip among the scores and as the name of the file.
 fn check_order(text: Str) {
-  converted = report.convert("{text}*: 2 0\nB: 0 1\n\n{text}*: 2 {text} 9\nB: 0 1 0")
+  converted = conversion.convert("{text}*: 2 0\nB: 0 1\n\n{text}*: 2 {text} 9\nB: 0 1 0")
   for printed in converted.sheets
       + converted.refusals.map(refusal => message.render(refusal, text)) {
     for line in printed.lines() {

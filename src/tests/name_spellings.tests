@@ -235,7 +235,7 @@ fn typed(keys: [Keystroke]) -> Text { "N" + keys.map(key => key.text()).join("")
 // Also checks that a game between the two names is refused exactly when they get one row.
 fn are_one_team(a: Text, b: Text) -> Bool {
   has_one_row = rows_for([a, b]).size == 2
-  expect report.tabulate("{a}*: 1\n{b}: 0").sheets.is_empty() == has_one_row
+  expect (report.of_standings("{a}*: 1\n{b}: 0").output is none) == has_one_row
   has_one_row
 }
 

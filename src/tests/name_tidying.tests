@@ -1,5 +1,6 @@
 // What's dropped from a name or a title, and that all the rest is shown.
 import server/scenarios { CommandResult }
+import /src/conversion
 import /src/display
 import /src/main { run_tool }
 import /src/report
@@ -74,10 +75,10 @@ fn without_hidden(parts: [Pasted]) -> Text {
 }
 
 fn check_same_output(a: Str, b: Str) {
-  expect report.convert(a).sheets == report.convert(b).sheets
-  expect report.tabulate(a).sheets == report.tabulate(b).sheets
-  expect report.convert(a).refusals.map(refusal => copy refusal.message)
-    == report.convert(b).refusals.map(refusal => copy refusal.message)
+  expect conversion.convert(a).sheets == conversion.convert(b).sheets
+  expect report.of_standings(a).output == report.of_standings(b).output
+  expect conversion.convert(a).refusals.map(refusal => copy refusal.message)
+    == conversion.convert(b).refusals.map(refusal => copy refusal.message)
 }
 
 test "invisible characters in a name change no sheet, table or refusal" (parts: List<Pasted>) {
@@ -96,7 +97,7 @@ test "each invisible character is dropped from a title, even before its #" {
 
 test "a name that's copied from a sheet or a table is the same team" (parts: List<Pasted>) {
   name = with_hidden(parts)
-  sheets = report.convert("{name}*: 2\nZed: 0").sheets
+  sheets = conversion.convert("{name}*: 2\nZed: 0").sheets
   sheet = sheets.first() else return
 
   // Each copy has the padding that follows the name.
@@ -117,7 +118,7 @@ fn plain_text(drawn: Str) -> Text {
 }
 
 fn check_shown_in_full(title: Str, top_name: Str, bottom_name: Str) {
-  converted = report.convert("#{title}\n{top_name}*: 1\n{bottom_name}: 0")
+  converted = conversion.convert("#{title}\n{top_name}*: 1\n{bottom_name}: 0")
   if tidied(top_name).ends_with(":") or tidied(bottom_name).ends_with(":") {
     expect converted.refusals[0].message.starts_with("a name can't end in a colon")
     return

@@ -1,6 +1,7 @@
 // Compares the standings with their model, on random leagues that have many ties and slips in
 // capitals.
 import random
+import /src/conversion
 import /src/report { Report }
 import ./support/league_model
 
@@ -45,10 +46,11 @@ test "a table is what the model counts from the sheets, in whatever order it's t
   var rng = random.new(seed), games = List<List<Text>>()
   names = league_names[..2 + rng.below(league_names.size - 1)]
   for _ in 0..=rng.below(16) { games.push(draw_game(edit rng, names)) }
-  expected = Report { sheets: [league_model.table_from(report.convert(league_text(games)).sheets)] }
-  expect report.tabulate(league_text(games)) == expected
+  sheets = conversion.convert(league_text(games)).sheets
+  expected = Report { output: league_model.table_from(sheets) }
+  expect report.of_standings(league_text(games)) == expected
 
   rng.shuffle(edit games)
   for edit lines in games { rng.shuffle(edit lines) }
-  expect report.tabulate(league_text(games)) == expected
+  expect report.of_standings(league_text(games)) == expected
 }

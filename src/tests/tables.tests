@@ -60,10 +60,10 @@ test "there's no table if a game can't be counted, or there are none" with scena
 }
 
 test "the standings give every message in order, and no table" {
-  converted =
-    report.tabulate("A*: X\nB: X\n\nA*: 1\nB: 0\n\nA*: 1\nB: 1\n\nA*: 1\nA: 0\n\nA*: 1\nB: 0")
-  expect converted.sheets.is_empty()
-  expect converted.refusals.map(refusal => refusal.line.number) == [1, 8, 11]
+  outcome =
+    report.of_standings("A*: X\nB: X\n\nA*: 1\nB: 0\n\nA*: 1\nB: 1\n\nA*: 1\nA: 0\n\nA*: 1\nB: 0")
+  expect outcome.output is none
+  expect outcome.refusals.map(refusal => refusal.line.number) == [1, 8, 11]
 }
 
 test "a game with no result is reported along with an impossible one" with scenarios {

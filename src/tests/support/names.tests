@@ -22,7 +22,8 @@ pub fn joined(pieces: [Piece]) -> Text { pieces.map(piece => piece.text).join(""
 
 // The table's rows, for a season in which each of these names beats Zed once.
 pub fn rows_for(names: [Text]) -> List<Text> {
-  converted = report.tabulate(names.map(name => "{name}*: 2\nZed: 0\n").join("\n"))
-  expect converted.refusals.is_empty()
-  converted.sheets[0].lines()[2..].map(line => copy line)
+  outcome = report.of_standings(names.map(name => "{name}*: 2\nZed: 0\n").join("\n"))
+  expect outcome.refusals.is_empty()
+  printed = outcome.output else panic("the season has games")
+  printed.lines()[2..].map(line => copy line)
 }
