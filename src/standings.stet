@@ -4,7 +4,7 @@ import ./game { Game }
 import ./ranking { Meeting }
 import ./team_name
 
-part proofs/standings
+part proofs/standings, proofs/same_standings
 
 // There's no limit on games or ends, so the sums over both are kept in a type that can't overflow.
 pub data Row {
@@ -21,61 +21,6 @@ pub data Row {
   steals: i128,
   forces: i128,
   hammer_percent: i128?,
-}
-
-spec fn of_team(appearances: [Appearance], team: [u8]) -> [Appearance] {
-  appearances.filter(each => each.team == team)
-}
-
-// Whether a percentage is less than half a percent too low, and at most half a percent too high.
-spec fn is_share(share: i128?, part: Int, whole: Int) -> Bool {
-  if share is some(rounded) {
-    (2 * rounded - 1) * whole <= 200 * part < (2 * rounded + 1) * whole
-  } else {
-    whole == 0
-  }
-}
-
-spec fn is_sum_of(row: Row, played: [Appearance]) -> Bool {
-  row.games == played.size
-    and row.wins == played.count(each => each.league_points == 2)
-    and row.losses == played.count(each => each.league_points == 0)
-    and row.ties == played.count(each => each.league_points == 1)
-    and row.league_points == 2 * row.wins + row.ties
-    and row.points_for == played.sum(each => each.points_for)
-    and row.points_against == played.sum(each => each.points_against)
-    and row.steals == played.sum(each => each.steals)
-    and row.forces == played.sum(each => each.forces)
-    and is_share(
-      row.hammer_percent,
-      played.sum(each => each.conversions),
-      played.sum(each => each.hammer_ends),
-    )
-}
-
-// Each team has just one row, which adds up all of its own appearances and no others.
-spec fn is_table_of(listed: [Row], appearances: [Appearance]) -> Bool {
-  listed.all_distinct(row => row.team)
-    and (every each in appearances {
-      any row in listed { row.team == each.team }
-    })
-    and every row in listed {
-      row.games > 0 and is_sum_of(row, of_team(appearances, row.team))
-    }
-}
-
-spec fn ranks_follow_points(listed: [Row]) -> Bool {
-  every a in listed {
-    every b in listed {
-      if a.league_points > b.league_points { a.rank < b.rank }
-    }
-  }
-}
-
-spec fn has_every_opponent(appearances: [Appearance]) -> Bool {
-  every each in appearances {
-    any other in appearances { other.team == each.opponent }
-  }
 }
 
 pub fn rows(games: [Game]) -> List<Row> {
@@ -132,23 +77,6 @@ fn appearances_in(games: [Game]) -> List<Appearance> {
   bottoms = games.map(game => Appearance.new(game, :bottom))
   proof opposites_balance(tops, bottoms)
   tops + bottoms
-}
-
-spec fn are_opposite(a: Appearance, b: Appearance) -> Bool {
-  a.team == b.opponent
-    and a.opponent == b.team
-    and a.league_points + b.league_points == 2
-    and a.points_for == b.points_against
-    and a.points_against == b.points_for
-}
-
-proof fn opposites_balance(tops: [Appearance], bottoms: [Appearance]) {
-  require tops.size == bottoms.size, every i in 0..tops.size { are_opposite(tops[i], bottoms[i]) }
-
-  spec both = tops + bottoms
-  claim has_every_opponent(both)
-  claim both.sum(each => each.points_for) == both.sum(each => each.points_against)
-  claim both.count(each => each.league_points == 2) == both.count(each => each.league_points == 0)
 }
 
 fn team_rows(appearances: [Appearance], names: Map<Text, Text>) -> List<Row> {
@@ -221,78 +149,59 @@ fn percent(part: i128, whole: i128) -> i128? {
   if whole == 0 { none } else { (200 * part + whole) / (2 * whole) }
 }
 
-// The table is the same whatever order the games were typed in.
-pub proof fn order_of_games_is_ignored(a: [Game], b: [Game]) {
-  require is_permutation(a, b)
-  claim rows(a) == rows(b)
+// The rest of this file defines the terms of the claims above.
 
-  permutation_map(a, b, game => Appearance.new(game, :top))
-  permutation_map(a, b, game => Appearance.new(game, :bottom))
-  rows_alike(a, b)
+spec fn of_team(appearances: [Appearance], team: [u8]) -> [Appearance] {
+  appearances.filter(each => each.team == team)
 }
 
-// It's also the same if any of the games have their two teams the other way round.
-pub proof fn order_of_teams_is_ignored(a: [Game], b: [Game]) {
-  require a.size == b.size,
-    every i in 0..a.size { a[i] == b[i] or appearance.is_swapped(a[i], b[i]) }
-  claim rows(a) == rows(b)
-
-  spec a_tops = a.map(game => Appearance.new(game, :top))
-  spec a_bottoms = a.map(game => Appearance.new(game, :bottom))
-  spec b_tops = b.map(game => Appearance.new(game, :top))
-  spec b_bottoms = b.map(game => Appearance.new(game, :bottom))
-  prove appearances_in(a) == a_tops + a_bottoms and appearances_in(b) == b_tops + b_bottoms
-  prove every i in 0..a.size {
-    if a[i] != b[i] { a_tops[i] == b_bottoms[i] and a_bottoms[i] == b_tops[i] }
-  } by {
-    appearance.side_is_ignored(a[i], b[i], :top)
-    appearance.side_is_ignored(a[i], b[i], :bottom)
+// Whether a percentage is less than half a percent too low, and at most half a percent too high.
+spec fn is_share(share: i128?, part: Int, whole: Int) -> Bool {
+  if share is some(rounded) {
+    (2 * rounded - 1) * whole <= 200 * part < (2 * rounded + 1) * whole
+  } else {
+    whole == 0
   }
-
-  swaps_keep_items(a_tops, a_bottoms, b_tops, b_bottoms)
-  swaps_keep_items(
-    a.map(game => game.name(:top)),
-    a.map(game => game.name(:bottom)),
-    b.map(game => game.name(:top)),
-    b.map(game => game.name(:bottom)),
-  )
-  rows_alike(a, b)
 }
 
-spec fn is_same_but_for_name(a: Row, b: Row) -> Bool { a == Row { ..b, name: a.name } }
+spec fn is_sum_of(row: Row, played: [Appearance]) -> Bool {
+  row.games == played.size
+    and row.wins == played.count(each => each.league_points == 2)
+    and row.losses == played.count(each => each.league_points == 0)
+    and row.ties == played.count(each => each.league_points == 1)
+    and row.league_points == 2 * row.wins + row.ties
+    and row.points_for == played.sum(each => each.points_for)
+    and row.points_against == played.sum(each => each.points_against)
+    and row.steals == played.sum(each => each.steals)
+    and row.forces == played.sum(each => each.forces)
+    and is_share(
+      row.hammer_percent,
+      played.sum(each => each.conversions),
+      played.sum(each => each.hammer_ends),
+    )
+}
 
-// However its name is spelled in each game, each team keeps its figures and its rank.
-pub proof fn spelling_is_ignored(a: [Game], b: [Game]) {
-  require a.size == b.size, every i in 0..a.size { appearance.is_respelled(a[i], b[i]) }
-  claim rows(a).size == rows(b).size and every row in rows(a) {
-    any other in rows(b) { is_same_but_for_name(row, other) }
+// Each team has just one row, which adds up all of its own appearances and no others.
+spec fn is_table_of(listed: [Row], appearances: [Appearance]) -> Bool {
+  listed.all_distinct(row => row.team)
+    and (every each in appearances {
+      any row in listed { row.team == each.team }
+    })
+    and every row in listed {
+      row.games > 0 and is_sum_of(row, of_team(appearances, row.team))
+    }
+}
+
+spec fn ranks_follow_points(listed: [Row]) -> Bool {
+  every a in listed {
+    every b in listed {
+      if a.league_points > b.league_points { a.rank < b.rank }
+    }
   }
+}
 
-  spec a_tops = a.map(game => Appearance.new(game, :top))
-  spec a_bottoms = a.map(game => Appearance.new(game, :bottom))
-  spec b_tops = b.map(game => Appearance.new(game, :top))
-  spec b_bottoms = b.map(game => Appearance.new(game, :bottom))
-  prove appearances_in(a) == a_tops + a_bottoms and appearances_in(b) == b_tops + b_bottoms
-  prove every i in 0..a.size { a_tops[i] == b_tops[i] and a_bottoms[i] == b_bottoms[i] } by {
-    appearance.spelling_is_ignored(a[i], b[i], :top)
-    appearance.spelling_is_ignored(a[i], b[i], :bottom)
+spec fn has_every_opponent(appearances: [Appearance]) -> Bool {
+  every each in appearances {
+    any other in appearances { other.team == each.opponent }
   }
-
-  prove a_tops == b_tops and a_bottoms == b_bottoms
-  prove appearances_in(a) == appearances_in(b)
-
-  every_team_has_a_name(a)
-  every_team_has_a_name(b)
-  spec appearances = appearances_in(a).sorted()
-  spec a_names = team_name.usual_spellings(names_in(a))
-  spec b_names = team_name.usual_spellings(names_in(b))
-  names_are_only_labels(appearances, a_names, b_names)
-  prove is_permutation(rows(a), team_rows(appearances, a_names))
-  prove is_permutation(rows(b), team_rows(appearances, b_names))
-  reordered_rows_match(
-    team_rows(appearances, a_names),
-    team_rows(appearances, b_names),
-    rows(a),
-    rows(b),
-  )
 }
