@@ -10,8 +10,8 @@ pub const loss: LeaguePoints = 0
 
 // One team's part in one game. Teams go by their keys, so no figure can depend on a spelling.
 pub data Appearance {
-  team: Text,
-  opponent: Text,
+  team_key: Text,
+  opponent_key: Text,
   league_points: LeaguePoints,
   points_for: Size,
   points_against: Size,
@@ -30,8 +30,8 @@ pub fn Appearance.new(game: Game, side: Side) -> Appearance {
   spec hammers = game.hammers()
   spec played = range_list(0, hammers.size)
 
-  claim result.team == team_name.key(game.name(side))
-  claim result.opponent == team_name.key(game.name(side.opponent()))
+  claim result.team_key == team_name.key(game.name(side))
+  claim result.opponent_key == team_name.key(game.name(side.opponent()))
   claim result.points_for == game.score.total(side)
   claim result.points_against == game.score.total(side.opponent())
   claim result.league_points == match game.forfeited_by {
@@ -47,8 +47,8 @@ pub fn Appearance.new(game: Game, side: Side) -> Appearance {
 
   ends = ends_for(game, side)
   Appearance {
-    team: team_name.key(game.name(side)),
-    opponent: team_name.key(game.name(side.opponent())),
+    team_key: team_name.key(game.name(side)),
+    opponent_key: team_name.key(game.name(side.opponent())),
     league_points: league_points_for(game, side),
     points_for: game.score.total(side),
     points_against: game.score.total(side.opponent()),

@@ -23,8 +23,8 @@ test "a team that forfeits loses, whatever the totals" {
 test "the ends that were played count, even before a forfeit" {
   expect both("Red*: 0020101000001X\nBlue: 0002020111110XF") == [
     Appearance {
-      team: "red",
-      opponent: "blue",
+      team_key: "red",
+      opponent_key: "blue",
       league_points: win,
       points_for: 5,
       points_against: 9,
@@ -34,8 +34,8 @@ test "the ends that were played count, even before a forfeit" {
       conversions: 1,
     },
     Appearance {
-      team: "blue",
-      opponent: "red",
+      team_key: "blue",
+      opponent_key: "red",
       league_points: loss,
       points_for: 9,
       points_against: 5,

@@ -6,7 +6,8 @@ pub data Line { number: Int, bytes: List<u8> }
 // The offset counts bytes from the start of the line.
 pub data Refusal { line: Line, offset: Size, message: Text } where offset <= line.bytes.size
 
-pub fn Line.refusal(self, offset: Size, message: Str) -> Refusal {
+// Points to the byte at this offset, or just past the end of the line.
+pub fn Line.refusal_at_byte(self, offset: Size, message: Str) -> Refusal {
   require offset <= @bytes.size
 
   Refusal { line: self, offset, message }
@@ -19,12 +20,12 @@ pub fn Line.text(self) -> Str {
     refusal.line == self and is_unreadable_at(@bytes, refusal.offset)
   }
 
-  text =
-    @bytes.utf8() else fail @refusal(@bytes.find_invalid_utf8() else never, "this isn't UTF-8 text")
+  text = @bytes.utf8()
+    else fail @refusal_at_byte(@bytes.find_invalid_utf8() else never, "this isn't UTF-8 text")
 
   // Read as a space, it would hide the lines after it inside a title or a name.
   if find_inner_break(text) is some(offset) {
-    fail @refusal(offset, "this line break isn't a Unix or Windows line ending")
+    fail @refusal_at_byte(offset, "this line break isn't a Unix or Windows line ending")
   }
 
   text

@@ -55,11 +55,14 @@ fn read_game(paragraph: [Line]) -> Game {
 
   TypedGame { game, top, bottom } = notation.read_game(paragraph)
   if team_name.key(game.top_name) == team_name.key(game.bottom_name) {
-    fail bottom.line.refusal(0, "both teams have the same name, but a team can't play itself")
+    fail bottom.line.refusal_at_byte(
+      0,
+      "both teams have the same name, but a team can't play itself",
+    )
   }
 
   if game.score.played.is_empty() and game.forfeited_by is none {
-    fail top.line.refusal(
+    fail top.line.refusal_at_byte(
       top.parsed.mark_offsets[0],
       "no end was played, so add an F for the team that forfeited, or leave the game out",
     )

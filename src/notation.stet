@@ -181,17 +181,23 @@ pub fn read_game(paragraph: [Line]) -> TypedGame {
   title = title_line.parse(paragraph[0].text())
   lines = if title is none { paragraph } else { paragraph[1..] }
   if lines.is_empty() {
-    fail paragraph[0].refusal(0, "a title needs its game's two teams on the lines right below it")
+    fail paragraph[0].refusal_at_byte(
+      0,
+      "a title needs its game's two teams on the lines right below it",
+    )
   }
 
   top = read_team(lines[0])
   if lines.size == 1 {
-    fail top.line.refusal(0, "a game needs two teams, with no blank line between them")
+    fail top.line.refusal_at_byte(0, "a game needs two teams, with no blank line between them")
   }
 
   bottom = read_team(lines[1])
   if lines.size > 2 {
-    fail lines[2].refusal(0, "a game has only two teams, so leave a blank line before the next")
+    fail lines[2].refusal_at_byte(
+      0,
+      "a game has only two teams, so leave a blank line before the next",
+    )
   }
 
   first_hammer = starred_side(top, bottom)
@@ -220,11 +226,11 @@ fn read_team(line: Line) -> Team {
 
   // Otherwise a title such as "# Draw at 19:30" could be read as a team with two ends.
   if title_line.is_title(text) {
-    fail line.refusal(0, "a line that begins with # is a title, and goes first in its game")
+    fail line.refusal_at_byte(0, "a line that begins with # is a title, and goes first in its game")
   }
 
   parsed = team_line.parse(text) catch mistake {
-    fail line.refusal(mistake.offset, mistake.problem.message)
+    fail line.refusal_at_byte(mistake.offset, mistake.problem.message)
   }
 
   Team { line, parsed }
@@ -234,10 +240,12 @@ fn starred_side(top: Team, bottom: Team) -> Side? {
   match (top.parsed.star_offset, bottom.parsed.star_offset) {
     (some(_), none) => :top
     (none, some(_)) => :bottom
-    (some(_), some(offset)) =>
-      fail bottom.line.refusal(offset, "both teams have a *, but only one begins with the hammer")
+    (some(_), some(offset)) => fail bottom.line.refusal_at_byte(
+      offset,
+      "both teams have a *, but only one begins with the hammer",
+    )
     (none, none) if is_forfeit_before_play(top.parsed, bottom.parsed) => none
-    (none, none) => fail top.line.refusal(
+    (none, none) => fail top.line.refusal_at_byte(
       top.parsed.colon_offset,
       "put a * after the name of the team that began with the hammer",
     )
@@ -256,22 +264,23 @@ fn forfeiting_side(top: Team, bottom: Team) -> Side? {
     (some(_), none) => :top
     (none, some(_)) => :bottom
     (some(_), some(offset)) =>
-      fail bottom.line.refusal(offset, "both teams have an F, but only one can forfeit")
+      fail bottom.line.refusal_at_byte(offset, "both teams have an F, but only one can forfeit")
   }
 }
 
 fn explain(impossible: Impossible, top: Team, bottom: Team) -> Refusal {
   index = impossible.index
   match impossible.fault {
-    :both_scored => bottom.refusal(index, "both teams scored, but only one can score in an end")
+    :both_scored =>
+      bottom.refusal_at_end(index, "both teams scored, but only one can score in an end")
     :out_of_range(side) => pick(side, top, bottom)
-      .refusal(index, "a team can't score more than its {linescore.stones_per_team} stones")
+      .refusal_at_end(index, "a team can't score more than its {linescore.stones_per_team} stones")
     :missing(side) =>
-      pick(side, top, bottom).refusal(index, "this row is shorter than the other team's")
-    :lone_unplayed(side) =>
-      pick(side, top, bottom).refusal(index, "an end that wasn't played needs an X for both teams")
+      pick(side, top, bottom).refusal_at_end(index, "this row is shorter than the other team's")
+    :lone_unplayed(side) => pick(side, top, bottom)
+      .refusal_at_end(index, "an end that wasn't played needs an X for both teams")
     :play_after_concession(side) =>
-      pick(side, top, bottom).refusal(index, "no end can be played after an X")
+      pick(side, top, bottom).refusal_at_end(index, "no end can be played after an X")
   }
 }
 
@@ -280,8 +289,8 @@ fn pick(side: Side, top: Team, bottom: Team) -> read Team {
 }
 
 // Points to the team's mark for an end, or just past its last mark if its row stops short.
-fn Team.refusal(self, index: Size, message: Str) -> Refusal {
+fn Team.refusal_at_end(self, index: Size, message: Str) -> Refusal {
   offsets = @parsed.mark_offsets
   offset = if index < offsets.size { offsets[index] } else { offsets[offsets.size - 1] + 1 }
-  @line.refusal(offset, "end {index + 1}: {message}")
+  @line.refusal_at_byte(offset, "end {index + 1}: {message}")
 }

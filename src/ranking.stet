@@ -2,28 +2,32 @@
 import ./appearance { LeaguePoints }
 
 // A game that a team played, and what it won there.
-pub data Meeting { opponent: Size, points: LeaguePoints }
+pub data Meeting { opponent_position: Size, league_points: LeaguePoints }
 
 pub spec fn has_known_opponents(teams: [List<Meeting>]) -> Bool {
   every meetings in teams {
-    every meeting in meetings { meeting.opponent < teams.size }
+    every meeting in meetings { meeting.opponent_position < teams.size }
   }
 }
 
-pub spec fn all_points(meetings: [Meeting]) -> Int { meetings.sum(meeting => meeting.points) }
+pub spec fn all_league_points(meetings: [Meeting]) -> Int {
+  meetings.sum(meeting => meeting.league_points)
+}
 
-// The points that a team won against those that it's level with.
-spec fn level_points(teams: [List<Meeting>], current: [Int], team: Int) -> Int {
-  (teams.get(team) else []).sum(meeting => if current.get(meeting.opponent) == current.get(team) {
-    Int(meeting.points)
-  } else {
-    0
-  })
+// The league points that a team won against those that it's level with.
+spec fn level_league_points(teams: [List<Meeting>], current: [Int], position: Int) -> Int {
+  (teams.get(position) else []).sum(
+    meeting => if current.get(meeting.opponent_position) == current.get(position) {
+      Int(meeting.league_points)
+    } else {
+      0
+    }
+  )
 }
 
 spec fn is_ahead(teams: [List<Meeting>], current: [Int], a: Int, b: Int) -> Bool {
   if current.get(a) == current.get(b) {
-    level_points(teams, current, a) > level_points(teams, current, b)
+    level_league_points(teams, current, a) > level_league_points(teams, current, b)
   } else {
     (current.get(a) else 0) < (current.get(b) else 0)
   }
@@ -31,10 +35,11 @@ spec fn is_ahead(teams: [List<Meeting>], current: [Int], a: Int, b: Int) -> Bool
 
 spec fn next_round(teams: [List<Meeting>], current: [Int]) -> [Int] {
   everyone = range_list(0, teams.size)
-  everyone.map(team => 1 + everyone.count(other => is_ahead(teams, current, other, team)))
+  everyone.map(position => 1 + everyone.count(other => is_ahead(teams, current, other, position)))
 }
 
-// All of the teams begin level, so the first round orders them by the points from all their games.
+// All of the teams begin level, so the first round orders them by the league points from all their
+// games.
 pub fn ranks(teams: [List<Meeting>]) -> List<Int> {
   proved require has_known_opponents(teams)
   claim result.size == teams.size
@@ -42,10 +47,10 @@ pub fn ranks(teams: [List<Meeting>]) -> List<Int> {
   // Ties are broken again and again, until that separates no more teams.
   claim next_round(teams, result) == result
 
-  // No tie-break puts a team level with, or ahead of, one that has more points.
+  // No tie-break puts a team level with, or ahead of, one that has more league points.
   claim every a in 0..teams.size {
     every b in 0..teams.size {
-      if all_points(teams[a]) > all_points(teams[b]) { result[a] < result[b] }
+      if all_league_points(teams[a]) > all_league_points(teams[b]) { result[a] < result[b] }
     }
   }
 
@@ -53,7 +58,7 @@ pub fn ranks(teams: [List<Meeting>]) -> List<Int> {
   loop {
     invariant (every rank in current { rank == 1 }) or every a in 0..teams.size {
       every b in 0..teams.size {
-        if all_points(teams[a]) > all_points(teams[b]) { current[a] < current[b] }
+        if all_league_points(teams[a]) > all_league_points(teams[b]) { current[a] < current[b] }
       }
     }
 
@@ -63,7 +68,7 @@ pub fn ranks(teams: [List<Meeting>]) -> List<Int> {
   }
 }
 
-// Orders each group of level teams by the points won in games among just those teams.
+// Orders each group of level teams by the league points won in games among just those teams.
 fn break_ties(teams: [List<Meeting>], current: [Int]) -> List<Int> {
   proved require has_known_opponents(teams), current.size == teams.size
   claim result == next_round(teams, current)
@@ -73,7 +78,10 @@ fn break_ties(teams: [List<Meeting>], current: [Int]) -> List<Int> {
 
   keys = List.filled_by(
     teams.size,
-    team => (current[team], -points_among(teams[team], current, current[team])),
+    position => (
+      current[position],
+      -league_points_among(teams[position], current, current[position]),
+    ),
   )
   prove every a in 0..teams.size {
     every b in 0..teams.size { (keys[a] < keys[b]) == is_ahead(teams, current, a, b) }
@@ -103,9 +111,13 @@ fn position_of(in_order: [(Int, Int)], key: (Int, Int)) -> Size {
   in_order.partition_point(other => other < key)
 }
 
-// The points won against the teams that have this rank.
-fn points_among(meetings: [Meeting], current: [Int], rank: Int) -> Int {
-  proved require every meeting in meetings { meeting.opponent < current.size }
+// The league points won against the teams that have this rank.
+fn league_points_among(meetings: [Meeting], current: [Int], rank: Int) -> Int {
+  proved require every meeting in meetings { meeting.opponent_position < current.size }
 
-  meetings.sum(meeting => if current[meeting.opponent] == rank { Int(meeting.points) } else { 0 })
+  meetings.sum(meeting => if current[meeting.opponent_position] == rank {
+    Int(meeting.league_points)
+  } else {
+    0
+  })
 }

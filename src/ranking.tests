@@ -2,13 +2,13 @@
 fn ranks_after(count: Int, wins: [(Int, Int)], ties: [(Int, Int)] = []) -> List<Int> {
   var teams = List.filled(count, List<Meeting>())
   for (winner, loser) in wins {
-    teams[winner].push(Meeting { opponent: loser, points: 2 })
-    teams[loser].push(Meeting { opponent: winner, points: 0 })
+    teams[winner].push(Meeting { opponent_position: loser, league_points: 2 })
+    teams[loser].push(Meeting { opponent_position: winner, league_points: 0 })
   }
 
   for (a, b) in ties {
-    teams[a].push(Meeting { opponent: b, points: 1 })
-    teams[b].push(Meeting { opponent: a, points: 1 })
+    teams[a].push(Meeting { opponent_position: b, league_points: 1 })
+    teams[b].push(Meeting { opponent_position: a, league_points: 1 })
   }
 
   ranks(teams)

@@ -9,8 +9,8 @@ part proofs/standings, proofs/same_standings
 // There's no limit on games or ends, so the sums over both are kept in a type that can't overflow.
 pub data Row {
   rank: Int,
-  team: Text,  // This is the key that all of its spellings share.
-  name: Text,  // This is the spelling to show.
+  team_key: Text,  // All of the team's spellings share this.
+  name: Text,      // This is the spelling to show.
   games: Size,
   wins: Size,
   losses: Size,
@@ -25,8 +25,8 @@ pub data Row {
 
 pub fn rows(games: [Game]) -> List<Row> {
   claim is_table_of(result, appearances_in(games))
-  claim every row in result { team_name.is_usual(row.name, row.team, names_in(games)) }
-  claim ranks_follow_points(result)
+  claim every row in result { team_name.is_usual(row.name, row.team_key, names_in(games)) }
+  claim ranks_follow_league_points(result)
   claim every i in 1..result.size {
     (result[i - 1].rank, result[i - 1].name) <= (result[i].rank, result[i].name)
   }
@@ -81,19 +81,19 @@ fn appearances_in(games: [Game]) -> List<Appearance> {
 
 fn team_rows(appearances: [Appearance], names: Map<Text, Text>) -> List<Row> {
   proved require has_every_opponent(appearances)
-  proved require every each in appearances { names.has(each.team) }
+  proved require every each in appearances { names.has(each.team_key) }
   claim is_table_of(result, appearances)
-  claim every row in result { names.get(row.team) == row.name }
-  claim ranks_follow_points(result)
+  claim every row in result { names.get(row.team_key) == row.name }
+  claim ranks_follow_league_points(result)
 
-  teams = appearances.group_by(each => each.team).entry_list()
+  teams = appearances.group_by(each => each.team_key).entry_list()
   positions = Map.of_pairs(List.filled_by(teams.size, i => (teams[i].key, i)))
   prove every team in teams { positions.has(team.key) }
   prove every _, position in positions { 0 <= position < teams.size }
-  prove every each in appearances { positions.has(each.opponent) }
+  prove every each in appearances { positions.has(each.opponent_key) }
   prove every team in teams { team.value == of_team(appearances, team.key) }
   prove every team in teams {
-    every each in team.value { positions.has(each.opponent) }
+    every each in team.value { positions.has(each.opponent_key) }
   }
 
   ranks = ranking.ranks(teams.map(team => meetings(team.value, positions)))
@@ -105,25 +105,31 @@ fn team_rows(appearances: [Appearance], names: Map<Text, Text>) -> List<Row> {
 
 fn meetings(played: [Appearance], positions: Map<Text, Int>) -> List<Meeting> {
   proved require every each in played {
-    positions.get(each.opponent) is some(position) and 0 <= position <= Size.max_items()
+    positions.get(each.opponent_key) is some(position) and 0 <= position <= Size.max_items()
   }
 
   claim result.size == played.size
-  claim every i, meeting in result { positions.get(played[i].opponent) == meeting.opponent }
-  claim ranking.all_points(result) == played.sum(each => each.league_points)
+  claim every i, meeting in result {
+    positions.get(played[i].opponent_key) == meeting.opponent_position
+  }
 
-  played.map(each => Meeting { opponent: positions[each.opponent], points: each.league_points })
+  claim ranking.all_league_points(result) == played.sum(each => each.league_points)
+
+  played.map(each => Meeting {
+    opponent_position: positions[each.opponent_key],
+    league_points: each.league_points,
+  })
 }
 
-fn add_up(rank: Int, team: Str, name: Str, played: [Appearance]) -> Row {
-  claim result.rank == rank and result.team == team and result.name == name
+fn add_up(rank: Int, team_key: Str, name: Str, played: [Appearance]) -> Row {
+  claim result.rank == rank and result.team_key == team_key and result.name == name
   claim result.league_points == played.sum(each => each.league_points)
   claim is_sum_of(result, played)
 
-  proof points_come_from_wins_and_ties(played)
+  proof league_points_come_from_wins_and_ties(played)
   Row {
     rank,
-    team,
+    team_key,
     name,
     games: played.size,
     wins: played.count(each => each.league_points == appearance.win),
@@ -151,8 +157,8 @@ fn percent(part: i128, whole: i128) -> i128? {
 
 // The rest of this file defines the terms of the claims above.
 
-spec fn of_team(appearances: [Appearance], team: [u8]) -> [Appearance] {
-  appearances.filter(each => each.team == team)
+spec fn of_team(appearances: [Appearance], team_key: [u8]) -> [Appearance] {
+  appearances.filter(each => each.team_key == team_key)
 }
 
 // Whether a percentage is less than half a percent too low, and at most half a percent too high.
@@ -183,16 +189,16 @@ spec fn is_sum_of(row: Row, played: [Appearance]) -> Bool {
 
 // Each team has just one row, which adds up all of its own appearances and no others.
 spec fn is_table_of(listed: [Row], appearances: [Appearance]) -> Bool {
-  listed.all_distinct(row => row.team)
+  listed.all_distinct(row => row.team_key)
     and (every each in appearances {
-      any row in listed { row.team == each.team }
+      any row in listed { row.team_key == each.team_key }
     })
     and every row in listed {
-      row.games > 0 and is_sum_of(row, of_team(appearances, row.team))
+      row.games > 0 and is_sum_of(row, of_team(appearances, row.team_key))
     }
 }
 
-spec fn ranks_follow_points(listed: [Row]) -> Bool {
+spec fn ranks_follow_league_points(listed: [Row]) -> Bool {
   every a in listed {
     every b in listed {
       if a.league_points > b.league_points { a.rank < b.rank }
@@ -202,6 +208,6 @@ spec fn ranks_follow_points(listed: [Row]) -> Bool {
 
 spec fn has_every_opponent(appearances: [Appearance]) -> Bool {
   every each in appearances {
-    any other in appearances { other.team == each.opponent }
+    any other in appearances { other.team_key == each.opponent_key }
   }
 }

@@ -10,7 +10,7 @@ fn order_of(text: Str) -> List<Text> { rows_of(text).map(row => "{row.rank} {row
 test "a team's games are added up, whichever line it's on" {
   expect rows_of("A*: 210\nB: 001\n\nB*: 10\nA: 01\n\nA: X F\nC: X")[0] == Row {
     rank: 1,
-    team: "a",
+    team_key: "a",
     name: "A",
     games: 3,
     wins: 1,

@@ -1,6 +1,6 @@
 const sweepers = Row {
   rank: 1,
-  team: "sweepers",
+  team_key: "sweepers",
   name: "Sweepers",
   games: 9,
   wins: 4,

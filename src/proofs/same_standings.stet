@@ -96,7 +96,7 @@ proof fn sort_alike(a: [Appearance], b: [Appearance]) {
 
 proof fn names_are_only_labels(appearances: [Appearance], a: Map<Text, Text>, b: Map<Text, Text>) {
   require appearances.size <= Size.max_items(), has_every_opponent(appearances)
-  require every each in appearances { a.has(each.team) and b.has(each.team) }
+  require every each in appearances { a.has(each.team_key) and b.has(each.team_key) }
   claim team_rows(appearances, a).size == team_rows(appearances, b).size
   claim every i, row in team_rows(appearances, a) {
     is_same_but_for_name(row, team_rows(appearances, b)[i])
@@ -121,7 +121,7 @@ proof fn rows_alike(a: [Game], b: [Game]) {
     team_name.order_is_ignored(
       names_in(a),
       names_in(b),
-      a_rows[i].team,
+      a_rows[i].team_key,
       a_rows[i].name,
       b_rows[i].name,
     )
