@@ -9,6 +9,8 @@ pub fn key(name: Str) -> Text {
 }
 
 fn straighten_apostrophes(name: Str) -> Text {
+  // This is only for speed. Most names are ASCII, which has no curly apostrophes, and each search
+  // would make a copy.
   if name.is_ascii() { return name }
   name.replace("\u{2018}", "'").replace("\u{2019}", "'")
 }
@@ -32,21 +34,21 @@ spec fn beats(a: Str, b: Str, typed: [Str]) -> Bool {
 }
 
 // Whether a name was really typed for a team, and beats each of that team's other spellings.
-pub spec fn is_usual(name: Str, team: Str, typed: [Str]) -> Bool {
-  typed.has(name) and key(name) == team and every other in typed {
-    if key(other) == team and other != name { beats(name, other, typed) }
+pub spec fn is_usual(name: Str, team_key: Str, typed: [Str]) -> Bool {
+  typed.has(name) and key(name) == team_key and every other in typed {
+    if key(other) == team_key and other != name { beats(name, other, typed) }
   }
 }
 
 // Chooses the spelling to show for each key. `typed` has a name once for each of its games.
 pub fn usual_spellings(typed: [Str]) -> Map<Text, Text> {
   claim every name in typed { result.has(key(name)) }
-  claim every team, name in result { is_usual(name, team, typed) }
+  claim every team_key, name in result { is_usual(name, team_key, typed) }
 
   counts = count_each(typed)
   var chosen = Map<Text, Text>()
   for name, _ in counts {
-    invariant every team, best in chosen { counts.has(best) and key(best) == team }
+    invariant every team_key, best in chosen { counts.has(best) and key(best) == team_key }
     invariant every other, _ in counts {
       _rest.has(other)
         or (chosen.get(key(other)) is some(best) and (best == other or beats(best, other, typed)))
@@ -87,7 +89,7 @@ fn has_capital(name: Str) -> Bool {
 }
 
 // A team's spelling doesn't depend on the order that the names were typed in.
-pub proof fn order_is_ignored(a: [Str], b: [Str], team: Str, from_a: Str, from_b: Str) {
-  require is_permutation(a, b), is_usual(from_a, team, a), is_usual(from_b, team, b)
+pub proof fn order_is_ignored(a: [Str], b: [Str], team_key: Str, from_a: Str, from_b: Str) {
+  require is_permutation(a, b), is_usual(from_a, team_key, a), is_usual(from_b, team_key, b)
   claim from_a == from_b
 }

@@ -3,6 +3,8 @@ import unicode
 
 // Drops the invisible characters, and leaves one space between the words.
 pub fn text(typed: Str) -> Text {
+  // This is only for speed. Most text is ASCII, which has nothing to drop, and so needn't be
+  // searched and copied.
   if typed.is_ascii() { return single_spaced(typed) }
   single_spaced(unicode.split_where(typed, is_dropped).join(""))
 }
