@@ -1,6 +1,7 @@
 // Adds up a league's games into a row for each team, and puts the rows in order.
 import ./appearance { Appearance }
 import ./game { Game }
+import ./linescore { Side }
 import ./ranking { Meeting }
 import ./team_name
 
@@ -64,6 +65,7 @@ fn appearances_in(games: [Game]) -> List<Appearance> {
       + games.map(game => Appearance.new(game, :bottom))
 
   // Folding a name could run out of memory, so the lemmas need to be told that it didn't.
+  claim appearances_on(:top, games) returns _ and appearances_on(:bottom, games) returns _
   claim every game in games {
     Appearance.new(game, :top) returns _ and Appearance.new(game, :bottom) returns _
   }
@@ -73,10 +75,14 @@ fn appearances_in(games: [Game]) -> List<Appearance> {
   claim result.count(each => each.league_points == 2)
     == result.count(each => each.league_points == 0)
 
-  tops = games.map(game => Appearance.new(game, :top))
-  bottoms = games.map(game => Appearance.new(game, :bottom))
+  tops = appearances_on(:top, games)
+  bottoms = appearances_on(:bottom, games)
   proof opposites_balance(tops, bottoms)
   tops + bottoms
+}
+
+fn appearances_on(side: Side, games: [Game]) -> List<Appearance> {
+  games.map(game => Appearance.new(game, side))
 }
 
 fn team_rows(appearances: [Appearance], names: Map<Text, Text>) -> List<Row> {

@@ -17,19 +17,22 @@ pub proof fn order_of_teams_is_ignored(a: [Game], b: [Game]) {
     every i in 0..a.size { a[i] == b[i] or appearance.is_swapped(a[i], b[i]) }
   claim rows(a) == rows(b)
 
-  spec a_tops = a.map(game => Appearance.new(game, :top))
-  spec a_bottoms = a.map(game => Appearance.new(game, :bottom))
-  spec b_tops = b.map(game => Appearance.new(game, :top))
-  spec b_bottoms = b.map(game => Appearance.new(game, :bottom))
-  prove appearances_in(a) == a_tops + a_bottoms and appearances_in(b) == b_tops + b_bottoms
   prove every i in 0..a.size {
-    if a[i] != b[i] { a_tops[i] == b_bottoms[i] and a_bottoms[i] == b_tops[i] }
+    if a[i] != b[i] {
+      appearances_on(:top, a)[i] == appearances_on(:bottom, b)[i]
+        and appearances_on(:bottom, a)[i] == appearances_on(:top, b)[i]
+    }
   } by {
     appearance.side_is_ignored(a[i], b[i], :top)
     appearance.side_is_ignored(a[i], b[i], :bottom)
   }
 
-  swaps_keep_items(a_tops, a_bottoms, b_tops, b_bottoms)
+  swaps_keep_items(
+    appearances_on(:top, a),
+    appearances_on(:bottom, a),
+    appearances_on(:top, b),
+    appearances_on(:bottom, b),
+  )
   swaps_keep_items(
     a.map(game => game.name(:top)),
     a.map(game => game.name(:bottom)),
@@ -48,17 +51,16 @@ pub proof fn spelling_is_ignored(a: [Game], b: [Game]) {
     any other in rows(b) { is_same_but_for_name(row, other) }
   }
 
-  spec a_tops = a.map(game => Appearance.new(game, :top))
-  spec a_bottoms = a.map(game => Appearance.new(game, :bottom))
-  spec b_tops = b.map(game => Appearance.new(game, :top))
-  spec b_bottoms = b.map(game => Appearance.new(game, :bottom))
-  prove appearances_in(a) == a_tops + a_bottoms and appearances_in(b) == b_tops + b_bottoms
-  prove every i in 0..a.size { a_tops[i] == b_tops[i] and a_bottoms[i] == b_bottoms[i] } by {
+  prove every i in 0..a.size {
+    appearances_on(:top, a)[i] == appearances_on(:top, b)[i]
+      and appearances_on(:bottom, a)[i] == appearances_on(:bottom, b)[i]
+  } by {
     appearance.spelling_is_ignored(a[i], b[i], :top)
     appearance.spelling_is_ignored(a[i], b[i], :bottom)
   }
 
-  prove a_tops == b_tops and a_bottoms == b_bottoms
+  prove appearances_on(:top, a) == appearances_on(:top, b)
+    and appearances_on(:bottom, a) == appearances_on(:bottom, b)
   prove appearances_in(a) == appearances_in(b)
 
   every_team_has_a_name(a)
