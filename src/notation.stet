@@ -7,6 +7,12 @@ import ./title_line
 
 // A team's line, as it was typed and as it was understood.
 pub type Team { pub readonly line: read Line, pub readonly parsed: TeamLine }
+  // What was understood is what's on the line.
+  claim @parsed.marks == team_line.typed_marks(@line.bytes)
+  claim @parsed.mark_offsets == team_line.typed_offsets(@line.bytes)
+  claim @parsed.star_offset == @line.bytes.find('*')
+  claim @parsed.forfeit_offset == team_line.typed_f(@line.bytes)
+
   // Every spot that a refusal may point to is on the line.
   claim @parsed.mark_offsets.size > 0 and every at in @parsed.mark_offsets { at < @line.bytes.size }
   claim @parsed.colon_offset < @line.bytes.size
@@ -175,7 +181,6 @@ pub fn read_game(paragraph: [Line]) -> TypedGame {
   claim if succeeds {
     result.top.line == line_of(:top, paragraph)
       and result.bottom.line == line_of(:bottom, paragraph)
-      and result.top.parsed.mark_offsets == team_line.typed_offsets(result.top.line.bytes)
   }
 
   title = title_line.parse(paragraph[0].text())
@@ -237,6 +242,8 @@ fn read_team(line: Line) -> Team {
 }
 
 fn starred_side(top: Team, bottom: Team) -> Side? {
+  claim succeeds == has_right_stars(top.line, bottom.line)
+
   match (top.parsed.star_offset, bottom.parsed.star_offset) {
     (some(_), none) => :top
     (none, some(_)) => :bottom
